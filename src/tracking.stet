@@ -1,17 +1,11 @@
 // Tracking frames, and the rules for adding a player to one.
 import ./players { Player, Team }
+import ./problems { Problem }
 
 pub type FrameNumber = Int where it >= 0
 
 // What the input calls the two teams.
 pub data TeamNames { home: Text = "home", away: Text = "away" }
-
-// Why a line of the input is rejected.
-pub type Problem =
-  | no_id
-  | no_team(id: Text)
-  | unknown_team(name: Text)
-  | repeated_id(id: Text, frame: FrameNumber, first_line: Size)
 
 // A player, and the line of the input that they came from.
 type Entry { player: Player, line: Size }
@@ -33,7 +27,7 @@ pub fn TeamNames.find(self, name: Str) -> Team {
 
   if name.equals_no_case_ascii(@home) { return :home }
   if name.equals_no_case_ascii(@away) { return :away }
-  fail Problem.unknown_team(name)
+  fail Problem.unknown_team(name, @home, @away)
 }
 
 pub fn Frame.players(self) -> List<Player> { @by_id.map((_, entry) => entry.player) }

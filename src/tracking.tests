@@ -29,5 +29,5 @@ test "a player's team has to be one of the two" {
   expect names.team_of("9", "LEEDS") == :home
   expect names.team_of("9", "Hull") == :away
   expect names.team_of("9", "") fails :no_team("9")
-  expect names.team_of("9", "home") fails :unknown_team("home")
+  expect names.team_of("9", "home") fails :unknown_team("home", "Leeds", "Hull")
 }

@@ -1,0 +1,32 @@
+// The reasons for rejecting a line of the input, and how they're worded.
+import csv
+
+pub type Problem =
+  | bad_csv(csv.ErrorKind)
+  | missing_column(name: Text)
+  | bad_frame_number(cell: Text)
+  | bad_component(column: Text, cell: Text)
+  | no_id
+  | no_team(id: Text)
+  | unknown_team(name: Text, home: Text, away: Text)
+  | repeated_id(id: Text, frame: Int, first_line: Size)
+
+pub data BadLine { line: Size, problem: Problem }
+
+pub fn BadLine.message(self) -> Text {
+  reason: Text = match @problem {
+    :bad_csv(kind) => "{kind.message()}"
+    :missing_column(name) => "there's no column called '{name}'"
+    :bad_frame_number(cell) => "frame has to be a whole number, 0 or more, but it's '{cell}'"
+    :bad_component(column, cell) =>
+      "{column} has to be a number from -1000000 to 1000000, but it's '{cell}'"
+    :no_id => "the player has no id"
+    :no_team(id) => "player '{id}' has no team"
+    :unknown_team(name, home, away) =>
+      "team '{name}' is neither '{home}' nor '{away}' (--home and --away name the teams)"
+    :repeated_id(id, frame, first_line) =>
+      "player '{id}' appears twice in frame {frame}, first on line {first_line}"
+  }
+
+  "line {@line}: {reason}"
+}

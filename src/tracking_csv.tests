@@ -1,0 +1,86 @@
+import ./players { Team }
+
+const header: Text = "frame,id,team,x,y,vx,vy\n"
+
+fn complaints(text: Str) -> List<Text> {
+  _ = read(text, TeamNames {}) catch rejected { return rejected.lines.map(bad => bad.message()) }
+  []
+}
+
+test "columns are found by name, whatever their order, case and spacing" {
+  text = "\u{feff}VY, vx ,Y,X,note,Team,Id,Frame\r\n4,-3, 2.5 ,1e1,\"a, b\", Away ,9,7\r\n\r\n"
+  frames = read(text, TeamNames {})
+  expect frames.map(frame => frame.number) == [7]
+  expect frames[0].players() == [Player { team: :away, x: 10.0, y: 2.5, vx: -3.0, vy: 4.0 }]
+}
+
+test "players read back as they were written" (players: List<Player>) {
+  var text = header
+  for id, p in players { text.add("1,{id},{p.team.name},{p.x},{p.y},{p.vx},{p.vy}\n") }
+  expect read(text, TeamNames {}).flat_map(frame => frame.players()) == players
+}
+
+test "every bad line is named" {
+  rows = """
+    1,9,home,0,0,0,0
+    2,9,home,0,0,0,0
+
+    1, 9 ,away,5,5,0,0
+    1,4, ,0,0,0,0
+    1,ball,none,0,0,0,0
+    1,,home,0,0,0,0
+    -1,5,home,0,0,0,0
+    1.5,5,home,0,0,0,0
+    """
+
+  expect complaints(header + rows) == [
+    "line 5: player '9' appears twice in frame 1, first on line 2",
+    "line 6: player '4' has no team",
+    "line 7: team 'none' is neither 'home' nor 'away' (--home and --away name the teams)",
+    "line 8: the player has no id",
+    "line 9: frame has to be a whole number, 0 or more, but it's '-1'",
+    "line 10: frame has to be a whole number, 0 or more, but it's '1.5'",
+  ]
+}
+
+test "a position or a velocity has to be a number in range" {
+  bad = each("", "fast", "NaN", "inf", "1e999", "-1000000.5")
+  expect complaints("{header}1,9,home,0,0,{bad},0")
+    == ["line 2: vx has to be a number from -1000000 to 1000000, but it's '{bad}'"]
+}
+
+test "missing columns are named" {
+  expect complaints("frame,id,x,y,vx\n1,9,0,0,0")
+    == ["line 1: there's no column called 'team'", "line 1: there's no column called 'vy'"]
+}
+
+test "broken CSV is reported after the bad lines before it" {
+  expect read("{header}1,9,,0,0,0,0\n1,8,0,0,0,0\n", TeamNames {}) fails Rejected {
+    lines: [
+      BadLine { line: 2, problem: :no_team("9") },
+      BadLine { line: 3, problem: :bad_csv(:wrong_cell_count) },
+    ],
+  }
+}
+
+type Few = Int where 0 <= it <= 2  // With so few frames and ids, they often repeat.
+
+test "just the lines with a repeated id or no team are rejected" (rows: List<(Few, Few, Team?)>) {
+  var text = header, seen = List<(Few, Few)>(), expected = List<Int>()
+  for index, (frame, id, team) in rows {
+    text.add("{frame},{id},{team?.name else ""},0,0,0,0\n")
+    if team is none or seen.has((frame, id)) {
+      expected.push(index + 2)
+    } else {
+      seen.push((frame, id))
+    }
+  }
+
+  frames = read(text, TeamNames {}) catch rejected {
+    expect rejected.lines.map(bad => bad.line) == expected
+    return
+  }
+
+  expect expected.is_empty()
+  expect frames.sum(frame => frame.players().size) == rows.size
+}
