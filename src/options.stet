@@ -1,0 +1,44 @@
+// The command line.
+import cli
+import ./control { Model, ReactionTime, Sharpness, Speed }
+import ./pitch { CellCount, Grid, Pitch, Side }
+import ./shares { Threshold }
+import ./tracking { TeamNames }
+
+type TeamName = Text where not it.is_empty(), "can't be empty"
+
+// Shows which team would win a loose ball at each point of a football pitch.
+pub data Options {
+  tracking: cli.FileOrDash,  // a CSV file with the columns frame, id, team, x, y, vx and vy
+  reaction_time: ReactionTime = 0.7,  // how long a player takes to change course
+  top_speed: Speed = 5.0,  // how fast a player then runs, in meters a second
+  sharpness: Sharpness = 4.0,  // the log odds that each second's lead is worth
+  threshold: Threshold = 0.6,  // a team controls a cell if its probability is above this
+  length: Side = 105.0,  // the pitch's length
+  width: Side = 68.0,  // the pitch's width
+  columns: CellCount = 105,  // cells along the length
+  rows: CellCount = 68,  // cells across the width
+  home: TeamName = "home",  // what the file calls the home team
+  away: TeamName = "away",  // what the file calls the away team
+} where not home.equals_no_case_ascii(away), "--home and --away have to differ"
+
+pub Options is cli.Cli {
+  tracking as "TRACKING"
+  reaction_time as "--reaction-time SECONDS"
+  top_speed as "--top-speed SPEED"
+  threshold as "--threshold PROBABILITY"
+  length as "--length METERS"
+  width as "--width METERS"
+  home as "--home NAME"
+  away as "--away NAME"
+}
+
+pub fn Options.model(self) -> Model {
+  Model { reaction_time: @reaction_time, top_speed: @top_speed, sharpness: @sharpness }
+}
+
+pub fn Options.grid(self) -> Grid {
+  Grid { pitch: Pitch { length: @length, width: @width }, columns: @columns, rows: @rows }
+}
+
+pub fn Options.team_names(self) -> TeamNames { TeamNames { home: @home, away: @away } }
