@@ -13,6 +13,10 @@ pub data Pitch { length: Side, width: Side }
 // Column 0 has the lowest x, and row 0 has the lowest y.
 pub data Grid { pitch: Pitch, columns: CellCount, rows: CellCount }
 
+pub fn Pitch.contains(self, place: Vector) -> Bool {
+  place.x.abs() <= @length / 2.0 and place.y.abs() <= @width / 2.0
+}
+
 // Whether `at` is halfway between the two edges of a cell, to within a nanometer.
 spec fn is_midway(at: F64, index: Int, count: CellCount, side: Side) -> Bool {
   low_edge = side * F64(index) / F64(count) - side / 2.0

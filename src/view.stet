@@ -13,7 +13,6 @@ pub const margin_share = 0.05
 pub type View {
   pub readonly width: Size,
   pub readonly height: Size,
-  pub readonly pixels_per_meter: F64,
   pitch_to_picture: Mat3<F64>,
   picture_to_pitch: Mat3<F64>,
 }
@@ -34,7 +33,7 @@ pub fn View.new(pitch: Pitch, size: PictureSize, attack: Direction) -> View {
   center = Vector { x: F64(width), y: F64(height) } / 2.0
   pitch_to_picture = Mat3.affine_2d(Vector { x: scale, y: -scale }, turn, center)
   picture_to_pitch = pitch_to_picture.inverse() else panic("the scale is never near zero")
-  View { width, height, pixels_per_meter: scale, pitch_to_picture, picture_to_pitch }
+  View { width, height, pitch_to_picture, picture_to_pitch }
 }
 
 fn whole_pixels(length: F64) -> Int {
