@@ -4,8 +4,10 @@ import cli
 import io
 import system
 import ./options { Options }
+import ./picture
 import ./report
 import ./shares { Tally }
+import ./tracking { Frame }
 import ./tracking_csv { Rejected }
 
 table Unusable | message: Str {
@@ -13,16 +15,34 @@ table Unusable | message: Str {
   no_frames    | "the tracking data has no frames"
 }
 
-fn run(options: Options) {
+fn read_frames(options: Options) -> List<Frame> {
+  claim if succeeds { tracking_csv.read returned _ }
+
   input = io.reader_or_stdin(options.tracking.path()).read_all()
   text = input.utf8() else fail Unusable.not_utf8
   frames = tracking_csv.read(text, options.team_names())
   if frames.is_empty() { fail Unusable.no_frames }
+  frames
+}
+
+fn run(options: Options) {
+  // No picture is written until all of the data has been accepted.
+  claim before io.save(_, _, _) { read_frames returned _ }
+
+  frames = read_frames(options)
+  folder = options.folder.path()
+  io.make_folders(folder)
 
   Console.print(report.header())
   var overall = Tally {}
   for frame in frames {
-    surface = options.model().surface(frame.players(), options.grid())
+    players = frame.players()
+    surface = options.model().surface(players, options.grid())
+    canvas = picture.paint(surface, players, options.attack(), options.style())
+
+    // A picture can be made again, so it isn't worth waiting for the disk.
+    io.save("{folder}/frame-{frame.number.zero_pad(6)}.ppm", canvas.to_ppm(), durable: false)
+
     tally = Tally.of(surface, options.threshold)
     Console.print(report.row("{frame.number}", tally))
     overall = overall.plus(tally)

@@ -1,5 +1,6 @@
 // These tests run the real main on a simulated machine.
-import server/scenarios { CommandResult, run_command, write_file }
+import codec
+import server/scenarios { CommandResult, read_file_bytes, run_command, write_file }
 
 // The players face each other in frame 1. In frame 2, home has run on and away has dropped back.
 const duel = """
@@ -10,8 +11,8 @@ const duel = """
   1,4,away,20,0,0,0
   """
 
-// Five cells in a row, whose centers are at -40, -20, 0, 20 and 40.
-const strip = "duel.csv --length 100 --columns 5 --rows 1"
+// Five cells in a row, whose centers are at -40, -20, 0, 20 and 40. The pictures are 100 by 72.
+const strip = "duel.csv out --length 100 --columns 5 --rows 1 --size 100"
 
 fn with_tool(scene: fn()) {
   scenarios.run(main, autostart: false, files: [("duel.csv", duel)], scene)
@@ -33,6 +34,40 @@ test "it prints the shares of each frame, and of all of them" with scenarios {
         + "      2    80.0%    20.0%       0.0%           4           1                0\n"
         + "    all    60.0%    30.0%      10.0%           6           3                1\n",
     }
+  })
+}
+
+// The colors near the left and right ends of a picture of the strip, as hex.
+fn end_colors(path: Str) -> (Text, Text) {
+  file = read_file_bytes(path) else panic("there's no {path}")
+  pixels = file.strip_prefix("P6\n100 72\n255\n") else panic("{path} has the wrong header")
+  expect pixels.size == 100 * 72 * 3
+
+  line = pixels[12 * 300..]
+  (codec.hex(line[10 * 3..11 * 3]), codec.hex(line[90 * 3..91 * 3]))
+}
+
+test "it writes a picture of each frame, turned and colored as it's told" with scenarios {
+  (flags, left, right) = each(
+    ("", "e04038", "2270d8"),
+    ("--attacking away", "2270d8", "e04038"),
+    ("--home-direction left", "2270d8", "e04038"),
+    ("--home-color #ffcc00 --away-color #008040", "ffcc00", "008040"),
+  )
+
+  with_tool(() => {
+    expect overall_cells("{strip} {flags}") == "6 3 1"
+    expect end_colors("out/frame-000001.ppm") == (left, right)
+    expect end_colors("out/frame-000002.ppm") == (left, right)
+  })
+}
+
+test "a picture that can't be written ends the run" with scenarios {
+  with_tool(() => {
+    write_file("out/frame-000002.ppm/in-the-way", "")
+    result = run_command(strip)
+    expect result.exit_code == 2 and result.stderr.contains("frame-000002.ppm")
+    expect not result.stdout.contains("all")
   })
 }
 
@@ -61,6 +96,8 @@ test "a repeated id and a missing team are rejected with their lines" with scena
       stderr: "pitch-control: line 6: player '9' appears twice in frame 1, first on line 4\n"
         + "pitch-control: line 7: player '7' has no team\n",
     }
+
+    expect read_file_bytes("out/frame-000001.ppm") is none
   })
 }
 
@@ -94,6 +131,8 @@ test "a setting that's out of range is refused" with scenarios {
     ("--columns", "0"),
     ("--width", "0"),
     ("--home", "Away"),
+    ("--size", "99"),
+    ("--home-color", "#ff000080"),
   )
 
   with_tool(() => {

@@ -1,15 +1,23 @@
 // The command line.
 import cli
+import colors { Color }
+import shading { Rgb, srgb }
+import ./attack { Attack, Direction }
+import ./picture { Style }
+import ./players { Team }
+import ./view { PictureSize }
 import ./control { Model, ReactionTime, Sharpness, Speed }
 import ./pitch { CellCount, Grid, Pitch, Side }
 import ./shares { Threshold }
 import ./tracking { TeamNames }
 
 type TeamName = Text where not it.is_empty(), "can't be empty"
+type TeamColor = Color where it.alpha() == 255, "can't be transparent"
 
 // Shows which team would win a loose ball at each point of a football pitch.
 pub data Options {
   tracking: cli.FileOrDash,  // a CSV file with the columns frame, id, team, x, y, vx and vy
+  folder: cli.File,  // where to write a PPM picture of each frame
   reaction_time: ReactionTime = 0.7,  // how long a player takes to change course
   top_speed: Speed = 5.0,  // how fast a player then runs, in meters a second
   sharpness: Sharpness = 4.0,  // the log odds that each second's lead is worth
@@ -20,10 +28,16 @@ pub data Options {
   rows: CellCount = 68,  // cells across the width
   home: TeamName = "home",  // what the file calls the home team
   away: TeamName = "away",  // what the file calls the away team
+  attacking: Team = :home,  // the team to show playing left to right
+  home_direction: Direction = :right,  // the way home plays, where right is toward higher x
+  home_color: TeamColor = colors.rgb(0xe0, 0x40, 0x38),  // as in CSS
+  away_color: TeamColor = colors.rgb(0x22, 0x70, 0xd8),  // as in CSS
+  size: PictureSize = 1200,  // a picture's longer side
 } where not home.equals_no_case_ascii(away), "--home and --away have to differ"
 
 pub Options is cli.Cli {
   tracking as "TRACKING"
+  folder as "FOLDER"
   reaction_time as "--reaction-time SECONDS"
   top_speed as "--top-speed SPEED"
   threshold as "--threshold PROBABILITY"
@@ -31,6 +45,11 @@ pub Options is cli.Cli {
   width as "--width METERS"
   home as "--home NAME"
   away as "--away NAME"
+  attacking as "--attacking SIDE"
+  home_direction as "--home-direction WAY"
+  home_color as "--home-color COLOR"
+  away_color as "--away-color COLOR"
+  size as "--size PIXELS"
 }
 
 pub fn Options.model(self) -> Model {
@@ -42,3 +61,13 @@ pub fn Options.grid(self) -> Grid {
 }
 
 pub fn Options.team_names(self) -> TeamNames { TeamNames { home: @home, away: @away } }
+
+pub fn Options.attack(self) -> Attack {
+  Attack { team: @attacking, home_direction: @home_direction }
+}
+
+pub fn Options.style(self) -> Style {
+  Style { size: @size, home_color: to_rgb(@home_color), away_color: to_rgb(@away_color) }
+}
+
+fn to_rgb(color: Color) -> Rgb { srgb(color.rgba >> 8) }

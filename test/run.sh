@@ -19,14 +19,16 @@ expect_text() {
 }
 
 printf 'frame,id,team,x,y,vx,vy\n1,9,home,-20,0,0,0\n1,4,away,20,0,0,0\n' > duel.csv
-expect_exit 0 "$PROGRAM" duel.csv --columns 5 --rows 1
+expect_exit 0 "$PROGRAM" duel.csv pictures --columns 5 --rows 1
 expect_text out '1    40.0%    40.0%      20.0%'
+test "$(head -n 2 pictures/frame-000001.ppm | tr '\n' ' ')" = 'P6 1200 820 '
 
 printf '1,9,away,0,0,0,0\n' >> duel.csv
-expect_exit 1 "$PROGRAM" duel.csv
+expect_exit 1 "$PROGRAM" duel.csv rejected
 expect_text err "line 4: player '9' appears twice"
+test ! -e rejected
 
-expect_exit 2 "$PROGRAM" missing.csv
+expect_exit 2 "$PROGRAM" missing.csv pictures
 expect_text err 'no such file or folder'
 
 expect_exit 0 "$PROGRAM" --help
