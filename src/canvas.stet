@@ -11,6 +11,14 @@ pub fn to_pixel(color: Rgb) -> Pixel {
   [red, green, blue]
 }
 
+// Mixes sRGB values and not light, since half of each light looks much more like the brighter
+// color.
+pub fn even_mix(first: Rgb, second: Rgb, share_of_second: F32) -> Pixel {
+  mixed = first.to_srgb().mix(second.to_srgb(), share_of_second)
+  [red, green, blue, _] = mixed.opaque().to_bytes().le_bytes()
+  [red, green, blue]
+}
+
 fn to_color(pixel: Pixel) -> Rgb {
   Rgba.from_packed(u32(pixel[0]) | u32(pixel[1]) << 8 | u32(pixel[2]) << 16).rgb()
 }

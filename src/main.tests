@@ -49,9 +49,9 @@ fn end_colors(path: Str) -> (Text, Text) {
 
 test "it writes a picture of each frame, turned and colored as it's told" with scenarios {
   (flags, left, right) = each(
-    ("", "e04038", "2270d8"),
-    ("--attacking away", "2270d8", "e04038"),
-    ("--home-direction left", "2270d8", "e04038"),
+    ("", "f08028", "1858c0"),
+    ("--attacking away", "1858c0", "f08028"),
+    ("--home-direction left", "1858c0", "f08028"),
     ("--home-color #ffcc00 --away-color #008040", "ffcc00", "008040"),
   )
 

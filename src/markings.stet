@@ -1,5 +1,5 @@
 // The lines that are painted on a pitch.
-import math { pi, tau }
+import math { pi }
 import extra/space
 import ./pitch { Pitch, Vector }
 
@@ -12,7 +12,9 @@ const goal_area = Vector { x: 5.5, y: 18.32 }
 const goal = Vector { x: -2.0, y: 7.32 }  // The net is behind the goal line.
 const smallest_legal_pitch = Pitch { length: 90.0, width: 45.0 }
 
-const steps_per_arc = 48
+// The soft edges of strokes add up where they overlap, so many tiny ones would make an arc jagged.
+const arc_step_meters = 0.5
+const fewest_arc_steps = 4
 
 // Each line is a series of points that are joined by straight strokes.
 pub data Markings { lines: List<List<Vector>>, spots: List<Vector> }
@@ -30,6 +32,7 @@ pub fn Markings.of(pitch: Pitch) -> Markings {
     box(corner.x, penalty_area * scale),
     box(corner.x, goal_area * scale),
     box(corner.x, goal * scale),
+    arc(Vector.zero(), circle_radius * scale, 0.0, pi),
     arc(penalty_spot, circle_radius * scale, pi - arc_angle, pi + arc_angle),
     arc(corner, corner_radius * scale, pi, 1.5 * pi),
     arc(mirrored(corner), corner_radius * scale, 0.5 * pi, pi),
@@ -37,7 +40,6 @@ pub fn Markings.of(pitch: Pitch) -> Markings {
 
   var lines = one_half + one_half.map(line => line.map(point => point * -1.0))
   lines.push([Vector { x: 0.0, y: -corner.y }, Vector { x: 0.0, y: corner.y }])
-  lines.push(arc(Vector.zero(), circle_radius * scale, 0.0, tau))
   Markings { lines, spots: [Vector.zero(), penalty_spot, penalty_spot * -1.0] }
 }
 
@@ -51,8 +53,10 @@ fn box(goal_line: F64, size: Vector) -> List<Vector> {
 }
 
 fn arc(center: Vector, radius: F64, first_angle: F64, last_angle: F64) -> List<Vector> {
-  List.filled_by(steps_per_arc + 1, step => {
-    angle = first_angle + (last_angle - first_angle) * F64(step) / F64(steps_per_arc)
+  length = radius * (last_angle - first_angle)
+  steps = (length / arc_step_meters).ceil().to_int_clamped(fewest_arc_steps)
+  List.filled_by(steps + 1, step => {
+    angle = first_angle + (last_angle - first_angle) * F64(step) / F64(steps)
     center + space.direction(angle) * radius
   })
 }

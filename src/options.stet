@@ -30,8 +30,8 @@ pub data Options {
   away: TeamName = "away",  // what the file calls the away team
   attacking: Team = :home,  // the team to show playing left to right
   home_direction: Direction = :right,  // the way home plays, where right is toward higher x
-  home_color: TeamColor = colors.rgb(0xe0, 0x40, 0x38),  // as in CSS
-  away_color: TeamColor = colors.rgb(0x22, 0x70, 0xd8),  // as in CSS
+  home_color: TeamColor = colors.rgb(0xf0, 0x80, 0x28),  // as in CSS
+  away_color: TeamColor = colors.rgb(0x18, 0x58, 0xc0),  // as in CSS
   size: PictureSize = 1200,  // a picture's longer side
 } where not home.equals_no_case_ascii(away), "--home and --away have to differ"
 

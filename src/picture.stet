@@ -1,7 +1,7 @@
 // Paints one frame: the blend of the team colors, the markings, and then the players.
 import shading { Rgb, Vec2, gray, mix, srgb, vec2, white }
 import ./attack { Attack }
-import ./canvas { Canvas, to_pixel }
+import ./canvas { Canvas, even_mix, to_pixel }
 import ./control { Surface }
 import ./markings { Markings }
 import ./pitch { Grid, Pitch, Vector }
@@ -18,7 +18,7 @@ const ink = srgb(0x101418)
 const arrow_seconds = 1.0
 
 // Converting to sRGB is too slow to do for each pixel, so the blend is worked out in steps.
-const blend_steps = 4096
+const blend_steps = 1024
 
 fn Style.color_of(self, team: Team) -> Rgb {
   match team {
@@ -42,7 +42,7 @@ pub fn paint(surface: Surface, players: [Player], attack: Attack, style: Style) 
 fn blend_colors(surface: Surface, view: View, style: Style) -> Canvas {
   outside = to_pixel(surround)
   blends = List.filled_by(blend_steps + 1, step => {
-    to_pixel(style.away_color.mix(style.home_color, F32(step) / F32(blend_steps)))
+    even_mix(style.away_color, style.home_color, F32(step) / F32(blend_steps))
   })
 
   Canvas.shaded(view.width, view.height, pixel => {

@@ -25,7 +25,7 @@ test "the colors are blended by probability, and only on the pitch" {
   expect canvas.pixel(500, 600) == to_pixel(chalk)
 
   [level_red, _, level_blue] = canvas.pixel(600, 150)
-  expect 187 <= level_red <= 188 and 187 <= level_blue <= 188  // Half the light is 187.5 in sRGB.
+  expect 127 <= level_red <= 128 and 127 <= level_blue <= 128
 }
 
 test "a player is a disc in their color, with an arrow to where they'll be in a second" {
