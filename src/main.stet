@@ -38,7 +38,8 @@ fn run(options: Options) {
   for frame in frames {
     players = frame.players()
     surface = options.model().surface(players, options.grid())
-    canvas = picture.paint(surface, players, options.attack(), options.style())
+    attack = frame.attack(fallback: options.attack())
+    canvas = picture.paint(surface, players, attack, options.style())
 
     // A picture can be made again, so it isn't worth waiting for the disk.
     io.save("{folder}/frame-{frame.number.zero_pad(6)}.ppm", canvas.to_ppm(), durable: false)

@@ -62,6 +62,27 @@ test "it writes a picture of each frame, turned and colored as it's told" with s
   })
 }
 
+test "pictures follow a turnover and a change of ends" with scenarios {
+  // Each player stands in their own half.
+  halves = """
+    frame,id,team,x,y,vx,vy,attacking,home_direction
+    1,9,home,-20,0,0,0,home,right
+    1,4,away,20,0,0,0,home,right
+    2,9,home,-20,0,0,0,away,right
+    2,4,away,20,0,0,0,away,right
+    3,9,home,20,0,0,0,home,left
+    3,4,away,-20,0,0,0,home,left
+    """
+
+  with_tool(() => {
+    write_file("duel.csv", halves)
+    expect overall_cells("{strip} --home-color #ff0000 --away-color #0000ff") == "6 6 3"
+    expect end_colors("out/frame-000001.ppm") == ("ff0000", "0000ff")
+    expect end_colors("out/frame-000002.ppm") == ("0000ff", "ff0000")
+    expect end_colors("out/frame-000003.ppm") == ("ff0000", "0000ff")
+  })
+}
+
 test "a picture that can't be written ends the run" with scenarios {
   with_tool(() => {
     write_file("out/frame-000002.ppm/in-the-way", "")

@@ -28,8 +28,8 @@ pub data Options {
   rows: CellCount = 68,  // cells across the width
   home: TeamName = "home",  // what the file calls the home team
   away: TeamName = "away",  // what the file calls the away team
-  attacking: Team = :home,  // the team to show playing left to right
-  home_direction: Direction = :right,  // the way home plays, where right is toward higher x
+  attacking: Team = :home,  // who attacks, in frames that don't say
+  home_direction: Direction = :right,  // which way home plays, in frames that don't say
   home_color: TeamColor = colors.rgb(0xf0, 0x80, 0x28),  // as in CSS
   away_color: TeamColor = colors.rgb(0x18, 0x58, 0xc0),  // as in CSS
   size: PictureSize = 1200,  // a picture's longer side

@@ -1,4 +1,5 @@
 // Tracking frames, and the rules for adding a player to one.
+import ./attack { Attack, Direction }
 import ./players { Player, Team }
 import ./problems { Problem }
 
@@ -10,7 +11,12 @@ pub data TeamNames { home: Text = "home", away: Text = "away" }
 // A player, and the line of the input that they came from.
 type Entry { player: Player, line: Size }
 
-pub type Frame { pub readonly number: FrameNumber, by_id: Map<Text, Entry> = Map() }
+pub type Frame {
+  pub readonly number: FrameNumber,
+  by_id: Map<Text, Entry> = Map(),
+  attacking: Team? = none,
+  home_direction: Direction? = none,
+}
 
 // Lines may come in any order, so a frame can gain players until the input ends.
 pub type Tracking { frames: Map<FrameNumber, Frame> = Map() }
@@ -32,6 +38,14 @@ pub fn TeamNames.find(self, name: Str) -> Team {
 
 pub fn Frame.players(self) -> List<Player> { @by_id.map((_, entry) => entry.player) }
 
+// What the frame's lines say of the attack, with the rest taken from `fallback`.
+pub fn Frame.attack(self, fallback: Attack) -> Attack {
+  Attack {
+    team: @attacking else fallback.team,
+    home_direction: @home_direction else fallback.home_direction,
+  }
+}
+
 pub fn Tracking.new() -> Tracking { Tracking {} }
 
 pub spec fn Tracking.has(self, number: FrameNumber, id: Str) -> Bool {
@@ -52,6 +66,31 @@ pub fn Tracking.add(edit self, number: FrameNumber, id: Str, player: Player, lin
   edit frame = @frames.get_or_insert(number, Frame { number })
   if frame.by_id.get(id) is some(first) { fail Problem.repeated_id(id, number, first.line) }
   frame.by_id[id] = Entry { player, line }
+}
+
+// Any of a frame's lines may say who attacks and which way home plays, but they can't disagree.
+pub fn Tracking.set_attack(
+  edit self,
+  number: FrameNumber,
+  attacking: Team?,
+  home_direction: Direction?,
+) {
+  claim every other_number: FrameNumber, id: Text {
+    @has(other_number, id) == (old self).has(other_number, id)
+  }
+
+  edit frame = @frames.get(number) else panic("a line's player is added first")
+  if disagree(frame.attacking, attacking) { fail Problem.contradiction("attacking", number) }
+  if disagree(frame.home_direction, home_direction) {
+    fail Problem.contradiction("home_direction", number)
+  }
+
+  frame.attacking = frame.attacking else attacking
+  frame.home_direction = frame.home_direction else home_direction
+}
+
+fn disagree<T: Equal>(first: T?, second: T?) -> Bool {
+  first is not none and second is not none and first != second
 }
 
 pub fn Tracking.into_frames(take self) -> List<Frame> {

@@ -1,6 +1,7 @@
 // Reads tracking frames from CSV, which has a header and then a row for each player in each frame.
 import csv
-import ./players { Component, Player }
+import ./attack { Direction }
+import ./players { Component, Player, Team }
 import ./problems { BadLine, Problem }
 import ./tracking { Frame, FrameNumber, TeamNames, Tracking }
 
@@ -49,6 +50,7 @@ fn add_row(edit tracking: Tracking, row: csv.Reader, names: TeamNames) {
   }
 
   tracking.add(number, id, player, row.line)
+  tracking.set_attack(number, attacking(row, names), home_direction(row))
 }
 
 fn cell(row: csv.Reader, column: Str) -> Str {
@@ -66,4 +68,22 @@ fn component(row: csv.Reader, column: Str) -> Component {
   text = cell(row, column)
   number = text.to_float() else fail Problem.bad_component(column, text)
   Component.of(number) else fail Problem.bad_component(column, text)
+}
+
+// Returns none if the cell is blank, or there's no such column.
+fn optional_cell(row: csv.Reader, column: Str) -> Str? {
+  from row
+
+  text = (try row.get(column)).trim()
+  if text.is_empty() { none } else { text }
+}
+
+fn attacking(row: csv.Reader, names: TeamNames) -> Team? {
+  names.find(try optional_cell(row, "attacking"))
+}
+
+fn home_direction(row: csv.Reader) -> Direction? {
+  text = try optional_cell(row, "home_direction")
+  direction = Direction.from_name(text.lower_ascii()) else fail Problem.bad_direction(text)
+  direction
 }

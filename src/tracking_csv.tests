@@ -1,3 +1,4 @@
+import ./attack { Attack }
 import ./players { Team }
 
 const header: Text = "frame,id,team,x,y,vx,vy\n"
@@ -61,6 +62,42 @@ test "broken CSV is reported after the bad lines before it" {
       BadLine { line: 3, problem: :bad_csv(:wrong_cell_count) },
     ],
   }
+}
+
+const attack_header: Text = "frame,id,team,x,y,vx,vy,attacking,home_direction\n"
+
+test "any line of a frame may describe its attack" {
+  rows = """
+    1,9,home,0,0,0,0,,
+    1,4,away,0,0,0,0,Away,Left
+    1,5,away,0,0,0,0,away,
+    2,9,home,0,0,0,0,,left
+    3,9,home,0,0,0,0, ,
+    """
+
+  fallback = Attack { team: :home, home_direction: :right }
+  expect read(attack_header + rows, TeamNames {}).map(frame => frame.attack(fallback)) == [
+    Attack { team: :away, home_direction: :left },
+    Attack { team: :home, home_direction: :left },
+    fallback,
+  ]
+}
+
+test "an attack that's unclear is rejected" {
+  rows = """
+    1,1,home,0,0,0,0,home,right
+    1,2,home,0,0,0,0,away,right
+    1,3,home,0,0,0,0,home,left
+    1,4,home,0,0,0,0,home,up
+    1,5,home,0,0,0,0,true,right
+    """
+
+  expect complaints(attack_header + rows) == [
+    "line 3: attacking differs from an earlier line of frame 1",
+    "line 4: home_direction differs from an earlier line of frame 1",
+    "line 5: home_direction has to be left or right, but it's 'up'",
+    "line 6: team 'true' is neither 'home' nor 'away' (--home and --away name the teams)",
+  ]
 }
 
 type Few = Int where 0 <= it <= 2  // With so few frames and ids, they often repeat.
