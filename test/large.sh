@@ -1,0 +1,38 @@
+#!/bin/sh
+# Runs the built program, $PROGRAM, on large inputs. It runs in an empty folder.
+set -eu
+
+# Prints that many frames of 22 scattered players.
+frames() {
+  awk -v count="$1" 'BEGIN {
+    print "frame,id,team,x,y,vx,vy"
+    for (frame = 0; frame < count; frame++)
+      for (id = 0; id < 22; id++)
+        printf "%d,%d,%s,%.2f,%.2f,%.2f,%.2f\n", frame, id, id < 11 ? "home" : "away",
+          rand() * 105 - 52.5, rand() * 68 - 34, rand() * 12 - 6, rand() * 12 - 6
+  }'
+}
+
+# Checks that the table has that many frames, and that each one's cells add up to the points.
+expect_table() {
+  awk -v count="$1" -v points="$2" '
+    NR > 1 && $5 + $6 + $7 != ($1 == "all" ? count : 1) * points { print "wrong sum: " $0; bad = 1 }
+    END { exit bad || NR != count + 2 }' table
+}
+
+# A minute of play, at 25 frames a second.
+frames 1500 | "$PROGRAM" - minute --size 100 > table
+expect_table 1500 7140
+test "$(ls minute | wc -l)" -eq 1500
+
+# The finest grid and the largest picture.
+frames 1 | "$PROGRAM" - finest --columns 10000 --rows 10000 --size 10000 > table
+expect_table 1 100000000
+test "$(wc -c < finest/frame-000000.ppm)" -eq $((18 + 10000 * 6829 * 3))
+rm -r finest
+
+# A whole match, whose last line repeats an id.
+code=0
+{ frames 135000; echo 5,3,home,0,0,0,0; } | "$PROGRAM" - match 2> errors || code=$?
+test "$code" -eq 1
+grep -qF "line 2970002: player '3' appears twice in frame 5, first on line 115" errors
