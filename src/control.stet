@@ -31,9 +31,19 @@ fn Model.arrival_time(self, player: Player, point: Vector) -> F64 {
 
 // When the team's quickest player gets there. A team with no players never does.
 fn Model.first_arrival(self, players: [Player], team: Team, point: Vector) -> F64 {
+  claim every player in players {
+    player.team != team or not (@arrival_time(player, point) < result)
+  }
+
+  claim result == F64.infinity() or any player in players {
+    player.team == team and identical(result, @arrival_time(player, point))
+  }
+
   var first = F64.infinity()
   for player in players {
-    if player.team == team { first = min(first, @arrival_time(player, point)) }
+    if player.team != team { continue }
+    time = @arrival_time(player, point)
+    if time < first { first = time }
   }
 
   first
@@ -63,6 +73,11 @@ pub fn Model.chances(self, home_time: F64, away_time: F64) -> Chances {
 }
 
 fn Model.chances_at(self, players: [Player], point: Vector) -> Chances {
+  spec home_time = @first_arrival(players, :home, point)
+  spec away_time = @first_arrival(players, :away, point)
+  claim if home_time < away_time { result.home >= result.away }
+  claim if away_time < home_time { result.away >= result.home }
+
   @chances(@first_arrival(players, :home, point), @first_arrival(players, :away, point))
 }
 

@@ -39,6 +39,9 @@ fn rows_of(text: Str) -> csv.Reader {
 }
 
 fn add_row(edit tracking: Tracking, row: csv.Reader, names: TeamNames) {
+  claim if cell(row, "team").is_empty() { fails }
+  claim if succeeds { Tracking.add returned _ }
+
   number = frame_number(cell(row, "frame"))
   id = cell(row, "id")
   player = Player {
