@@ -10,3 +10,20 @@
 4. The cells that each team controls and the contested cells add up to the number of points.
 5. A player id that appears twice in a frame is rejected along with its line, and so is a player with no team.
 6. In every picture, the attacking team plays from left to right.
+
+## Other rules
+- Rows may come in any order, and frames are printed in order of their numbers. Other columns are ignored.
+- Spaces around a cell are ignored. So is the case of ASCII letters in column names, team names and directions, but not in ids.
+- An id is unique across both teams, so two players can't both be `9`.
+- A row for the ball or a referee is rejected, since it's on neither team.
+- A line that isn't valid CSV, or has the wrong number of cells, is the last bad line that's listed.
+- A file with no frames is refused.
+- Any of a frame's lines may fill in `attacking` and `home_direction`, but a line that contradicts an earlier one is rejected. Nothing carries over from the frame before.
+- If a frame has only one team's players, that team controls the whole pitch.
+- Players may be off the pitch, and still count even if they're outside the picture. A velocity may be above the top speed.
+- Probabilities are rounded to millionths before they're compared with the threshold, which is at least 0.5 and less than 1.
+- The teams' shares are rounded to a tenth of a percent, and the contested share is what's left of 100%. The `all` row counts every cell of every frame.
+- The flip is a half turn and not a mirror image, so a left winger stays on the attack's left.
+- Colors are interpolated between grid points. On a pitch under 90 by 45 meters, the markings shrink to fit.
+- A picture replaces any file of the same name. Other files in the folder stay, including an earlier run's pictures.
+- To keep the arithmetic sound, numbers have wide ranges: positions and velocities within a million of 0, sides from 1 to 1,000 meters, up to 10,000 columns and rows, a reaction time up to 1,000 seconds, a top speed from 0.001 to 1,000, and pictures from 100 to 10,000 pixels.
