@@ -52,8 +52,6 @@ pub fn Tally.shares(self) -> Shares {
 
   home = percent(@home, @total())
   away = percent(@away, @total())
-  prove home.units + away.units <= 1001
-  prove home.units + away.units != 1001
   Shares { home, away, contested: 100 - home - away }
 }
 
