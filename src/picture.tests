@@ -68,3 +68,81 @@ test "any player can be drawn on any pitch" (pitch: Pitch, player: Player, attac
   canvas = paint(surface, [player], attack, Style { ..red_and_blue, size: 100 })
   expect max(canvas.width, canvas.height) == 100
 }
+
+test "the colors are the same way up as the players" {
+  attack = Attack { team: each(Team.all), home_direction: each(:left, :right) }
+  canvas = painted([standing(:home, 20.0, 15.0), standing(:away, 20.0, -15.0)], attack)
+
+  // Home's player is at the top right, unless the picture is turned.
+  turn = if (attack.team == :home) == (attack.home_direction == :right) { 1 } else { -1 }
+  column = 500 + 200 * turn
+  for (row, color) in [(350 - 150 * turn, red), (350 + 150 * turn, blue)] {
+    expect canvas.pixel(column, row) == color
+    expect canvas.pixel(column + 7, row) == to_pixel(white)  // The player's ring.
+    expect canvas.pixel(column + 20, row) == color           // The grass beside them.
+  }
+}
+
+test "the arrow above the pitch points right, whoever attacks and whichever way" {
+  attack = Attack { team: each(Team.all), home_direction: each(:left, :right) }
+  canvas = painted([], attack)
+
+  // The shaft runs from 455 to 545 along row 25, and the barbs are above and below it.
+  for row in [18, 31] {
+    expect canvas.pixel(532, row) == if attack.team == :home { red } else { blue }
+    for column in 440..500 { expect canvas.pixel(column, row) == to_pixel(surround) }
+  }
+}
+
+type Few = Int where 1 <= it <= 4
+type Near = Int where -45 <= it <= 45
+
+test "every pixel's blend matches a plain model" (
+  home: (Near, Near),
+  away: (Near, Near),
+  columns: Few,
+  rows: Few,
+  is_turned: Bool,
+) {
+  // With so little sharpness, neighboring cells differ and none is certain.
+  players = [standing(:home, F64(home.0), F64(home.1)), standing(:away, F64(away.0), F64(away.1))]
+  model = Model { reaction_time: 0.7, top_speed: 5.0, sharpness: 0.3 }
+  surface = model.surface(players, Grid { ..meter_grid, columns, rows })
+
+  // At this size a meter is one pixel, and the center spot is at (50, 35).
+  view = View.new(meter_grid.pitch, 100, if is_turned { :left } else { :right })
+  canvas = blend_colors(surface, view, Style { ..red_and_blue, size: 100 })
+  turn = if is_turned { -1.0 } else { 1.0 }
+  for row in 0..70 {
+    for column in 0..100 {
+      (x, y) = ((F64(column) - 49.5) * turn, (34.5 - F64(row)) * turn)
+      if x.abs() > 45.0 or y.abs() > 30.0 {
+        expect canvas.pixel(column, row) == to_pixel(surround)
+        continue
+      }
+
+      // A byte is rounded by up to 0.5, and a step of the blend by 0.125.
+      [found_red, found_green, found_blue] = canvas.pixel(column, row)
+      chance = plain_chance(surface, x, y)
+      expect (F64(found_red) - 255.0 * chance).abs() < 0.63 and found_green == 0
+      expect (F64(found_blue) - 255.0 * (1.0 - chance)).abs() < 0.63
+    }
+  }
+}
+
+// Home's chances averaged over the grid points, each of which counts for less the farther it is,
+// and for nothing from a cell away.
+fn plain_chance(surface: Surface, x: F64, y: F64) -> F64 {
+  grid = surface.grid
+  var total = 0.0, weights = 0.0
+  for index, chances in surface.chances {
+    point = grid.point(index)
+    along = (x - point.x).abs() / (grid.pitch.length / F64(grid.columns))
+    across = (y - point.y).abs() / (grid.pitch.width / F64(grid.rows))
+    weight = max(1.0 - along, 0.0) * max(1.0 - across, 0.0)
+    total += weight * F64(chances.home.units) / 1e6
+    weights += weight
+  }
+
+  total / weights
+}
