@@ -1,6 +1,12 @@
 // These tests run the real main on a simulated machine.
 import codec
+import shading { srgb }
 import server/scenarios { CommandResult, read_file_bytes, run_command, write_file }
+import ./attack { Attack, Direction }
+import ./control { Model }
+import ./picture { Style }
+import ./pitch { Grid, Pitch }
+import ./players { Player, Team }
 
 // The players face each other in frame 1. In frame 2, home has run on and away has dropped back.
 const duel = """
@@ -161,4 +167,114 @@ test "a setting that's out of range is refused" with scenarios {
     expect result.exit_code == 2 and result.stdout == ""
     expect result.stderr.contains(option)
   })
+}
+
+// A pixel's color as hex, in a picture of 1000 by 500.
+fn color_at(path: Str, column: Int, row: Int) -> Text {
+  file = read_file_bytes(path) else panic("there's no {path}")
+  pixels = file.strip_prefix("P6\n1000 500\n255\n") else panic("{path} has the wrong header")
+  start = 3 * (1000 * row + column)
+  codec.hex(pixels[start..start + 3])
+}
+
+test "a picture shows its own frame's players and their arrows" with scenarios {
+  with_tool(() => {
+    // A meter is 10 pixels, and the center spot is at (500, 250).
+    expect run_command("duel.csv out --length 90 --width 40 --size 1000").exit_code == 0
+
+    // Each player's white ring is 7 pixels from their center.
+    first = "out/frame-000001.ppm"
+    expect [300, 307, 700, 707].map(column => color_at(first, column, 250))
+      == ["f08028", "ffffff", "1858c0", "ffffff"]
+
+    // Home's player has left 300 for 600, and has an arrow from there to 650.
+    second = "out/frame-000002.ppm"
+    expect [307, 640, 660, 907].map(column => color_at(second, column, 250))
+      == ["f08028", "ffffff", "f08028", "ffffff"]
+  })
+}
+
+const counterattack: [u8] = embed "../examples/counterattack.csv"
+
+test "the README's example prints its table, with the defaults that it gives" with scenarios {
+  flags = each(
+    "",
+    "--reaction-time 0.7 --top-speed 5 --sharpness 4 --threshold 0.6"
+      + " --length 105 --width 68 --columns 105 --rows 68",
+  )
+
+  with_tool(() => {
+    expect run_command("- out --size 100 {flags}", input: counterattack) == CommandResult {
+      stdout: "  frame     home     away  contested  home_cells  away_cells  contested_cells\n"
+        + "      0    56.4%    36.5%       7.1%        4024        2608              508\n"
+        + "     25    62.2%    29.0%       8.8%        4440        2070              630\n"
+        + "     50    64.6%    28.3%       7.1%        4612        2020              508\n"
+        + "    all    61.0%    31.3%       7.7%       13076        6698             1646\n",
+    }
+  })
+}
+
+type Few = Int where 1 <= it <= 4
+type Near = Int where -40 <= it <= 40
+type Pace = Int where -9 <= it <= 9
+data Row { frame: Few, team: Team, x: Near, y: Near, vx: Pace, vy: Pace }
+type Rows = List<Row> where 1 <= it.size <= 12
+
+fn Row.player(self) -> Player {
+  Player { team: @team, x: F64(@x), y: F64(@y), vx: F64(@vx), vy: F64(@vy) }
+}
+
+// The other modules' tests say what's right for a frame. This one says that each option and each
+// row reaches them, and that each result reaches the table and the folder.
+test "the command gives what its parts give, whatever the options" (
+  rows: Rows,
+  columns: Few,
+  cells_across: Few,
+  team: Team,
+  home_direction: Direction,
+) with scenarios {
+  // No two numbers are alike, and none is its option's default.
+  arguments = "- out --reaction-time 0.4 --top-speed 7 --sharpness 1.5 --threshold 0.8 --length 80"
+    + " --width 50 --columns {columns} --rows {cells_across} --size 110 --home Leeds --away Hull"
+    + " --attacking {team.name} --home-direction {home_direction.name}"
+    + " --home-color #ffcc00 --away-color #008040"
+  model = Model { reaction_time: 0.4, top_speed: 7.0, sharpness: 1.5 }
+  grid = Grid { pitch: Pitch { length: 80.0, width: 50.0 }, columns, rows: cells_across }
+  style = Style { size: 110, home_color: srgb(0xffcc00), away_color: srgb(0x008040) }
+
+  var input = "frame,id,team,x,y,vx,vy\n"
+  for id, row in rows {
+    name = if row.team == :home { "Leeds" } else { "Hull" }
+    input.add("{row.frame},{id},{name},{row.x},{row.y},{row.vx},{row.vy}\n")
+  }
+
+  with_tool(() => {
+    result = run_command(arguments, input: input)
+    var expected: List<Text> = [report.header()]
+    var home = 0, away = 0, points = 0
+    for number in 1..=4 {
+      players = rows.filter(row => row.frame == number).map(row => row.player())
+      saved = read_file_bytes("out/frame-00000{number}.ppm")
+      if players.is_empty() {
+        expect saved is none
+        continue
+      }
+
+      surface = model.surface(players, grid)
+      canvas = picture.paint(surface, players, Attack { team, home_direction }, style)
+      expect saved == canvas.to_ppm()
+
+      home_cells = surface.chances.count(cell => cell.home > 0.8)
+      away_cells = surface.chances.count(cell => cell.away > 0.8)
+      expected.push(plain_row("{number}", home_cells, away_cells, columns * cells_across))
+      (home, away, points) = (home + home_cells, away + away_cells, points + columns * cells_across)
+    }
+
+    expected.push(plain_row("all", home, away, points))
+    expect result == CommandResult { stdout: expected.join("\n") + "\n" }
+  })
+}
+
+fn plain_row(label: Str, home: Size, away: Size, points: Size) -> Text {
+  report.row(label, Tally { home, away, contested: points - home - away })
 }
