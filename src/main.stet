@@ -25,9 +25,34 @@ fn read_frames(options: Options) -> List<Frame> {
   frames
 }
 
+// Whether each count is the sum of those of the frames that have been counted so far.
+spec fn is_sum_of_frames(tally: Tally) -> Bool {
+  tally.home == Tally.of.calls.sum(call => call.result?.home else 0)
+    and tally.away == Tally.of.calls.sum(call => call.result?.away else 0)
+    and tally.contested == Tally.of.calls.sum(call => call.result?.contested else 0)
+}
+
 fn run(options: Options) {
   // No picture is written until all of the data has been accepted.
   claim before io.save(_, _, _) { read_frames returned _ }
+
+  // The table has a row for each frame in turn, and then one for them all. In each, the counts add
+  // up to the number of points.
+  spec points = options.columns * options.rows
+  claim before report.row(label, tally) {
+    row = report.row.calls.size
+    cells = tally.home + tally.away + tally.contested
+    last read_frames returned frames
+      and if row < frames.size {
+        label == "{frames[row].number}" and last Tally.of returned tally and cells == points
+      } else {
+        label == "all" and is_sum_of_frames(tally) and cells == points * frames.size
+      }
+  }
+
+  claim if succeeds {
+    last read_frames returned frames and report.row.calls.size == frames.size + 1
+  }
 
   frames = read_frames(options)
   folder = options.folder.path()
@@ -35,7 +60,10 @@ fn run(options: Options) {
 
   Console.print(report.header())
   var overall = Tally {}
-  for frame in frames {
+  for done, frame in frames {
+    invariant report.row.calls.size == done and is_sum_of_frames(overall)
+    invariant overall.home + overall.away + overall.contested == points * done
+
     players = frame.players()
     surface = options.model().surface(players, options.grid())
     attack = frame.attack(fallback: options.attack())

@@ -34,6 +34,9 @@ pub fn Tally.of(surface: Surface, threshold: Threshold) -> Tally {
 }
 
 pub fn Tally.plus(self, other: Tally) -> Tally {
+  claim result.home == @home + other.home and result.away == @away + other.away
+  claim result.contested == @contested + other.contested
+
   Tally {
     home: @home + other.home,
     away: @away + other.away,
