@@ -1,6 +1,6 @@
 // Paints one frame: the blend of the team colors, the markings, and then the players.
 import shading { Rgb, Vec2, gray, mix, srgb, vec2, white }
-import ./attack { Attack }
+import ./attack { Attack, Direction }
 import ./canvas { Canvas, even_mix, to_pixel }
 import ./control { Surface }
 import ./markings { Markings }
@@ -31,6 +31,12 @@ fn Style.color_of(self, team: Team) -> Rgb {
 fn Style.thousandths(self, count: F32) -> F32 { count * F32(@size) / 1000 }
 
 pub fn paint(surface: Surface, players: [Player], attack: Attack, style: Style) -> Canvas {
+  // The markings, the players and the colors are all placed by a view that faces the attack.
+  spec is_rightward = (attack.team == :home) == (attack.home_direction == :right)
+  spec direction = if is_rightward { Direction.right } else { :left }
+  claim before View.to_picture(view, _) { view.is_facing(direction) }
+  claim before blend_colors(_, view, _) { view.is_facing(direction) }
+
   view = View.new(surface.grid.pitch, style.size, attack.direction())
   var canvas = blend_colors(surface, view, style)
   draw_markings(edit canvas, surface.grid.pitch, view, style)
