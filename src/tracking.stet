@@ -14,12 +14,13 @@ type Entry { player: Player, line: Size }
 pub type Frame {
   pub readonly number: FrameNumber,
   by_id: Map<Text, Entry> = Map(),
-  attacking: Team? = none,
-  home_direction: Direction? = none,
+  pub readonly attacking: Team? = none,
+  pub readonly home_direction: Direction? = none,
 }
 
 // Lines may come in any order, so a frame can gain players until the input ends.
 pub type Tracking { frames: Map<FrameNumber, Frame> = Map() }
+  claim every number, frame in @frames { frame.number == number and frame.by_id.size > 0 }
 
 pub fn TeamNames.team_of(self, id: Str, name: Str) -> Team {
   claim if name.is_empty() { fails }
@@ -36,10 +37,20 @@ pub fn TeamNames.find(self, name: Str) -> Team {
   fail Problem.unknown_team(name, @home, @away)
 }
 
-pub fn Frame.players(self) -> List<Player> { @by_id.map((_, entry) => entry.player) }
+// The frame's players, in the order that they were added.
+pub spec fn Frame.lineup(self) -> [Player] { @by_id.entry_list().map(entry => entry.value.player) }
+
+pub fn Frame.players(self) -> List<Player> {
+  claim identical(result, @lineup())
+
+  @by_id.map((_, entry) => entry.player)
+}
 
 // What the frame's lines say of the attack, with the rest taken from `fallback`.
 pub fn Frame.attack(self, fallback: Attack) -> Attack {
+  claim result.team == (@attacking else fallback.team)
+  claim result.home_direction == (@home_direction else fallback.home_direction)
+
   Attack {
     team: @attacking else fallback.team,
     home_direction: @home_direction else fallback.home_direction,
@@ -52,6 +63,18 @@ pub spec fn Tracking.has(self, number: FrameNumber, id: Str) -> Bool {
   @frames.get(number) is some(frame) and frame.by_id.has(id)
 }
 
+pub spec fn Tracking.lineup(self, number: FrameNumber) -> [Player] {
+  if @frames.get(number) is some(frame) { frame.lineup() } else { [] }
+}
+
+pub spec fn Tracking.attacking(self, number: FrameNumber) -> Team? {
+  if @frames.get(number) is some(frame) { frame.attacking } else { none }
+}
+
+pub spec fn Tracking.home_direction(self, number: FrameNumber) -> Direction? {
+  if @frames.get(number) is some(frame) { frame.home_direction } else { none }
+}
+
 pub fn Tracking.add(edit self, number: FrameNumber, id: Str, player: Player, line: Size) {
   claim fails == (id.is_empty() or (old self).has(number, id))
   claim if succeeds { @has(number, id) }
@@ -60,6 +83,17 @@ pub fn Tracking.add(edit self, number: FrameNumber, id: Str, player: Player, lin
   claim every other_number: FrameNumber, other_id: Text {
     (other_number == number and other_id == id and succeeds)
       or @has(other_number, other_id) == (old self).has(other_number, other_id)
+  }
+
+  // The player goes at the end of their own frame, and nothing else changes.
+  claim every other: FrameNumber {
+    before = (old self).lineup(other)
+    identical(@lineup(other), if succeeds and other == number { before + [player] } else { before })
+  }
+
+  claim every other: FrameNumber {
+    @attacking(other) == (old self).attacking(other)
+      and @home_direction(other) == (old self).home_direction(other)
   }
 
   if id.is_empty() { fail Problem.no_id }
@@ -79,6 +113,26 @@ pub fn Tracking.set_attack(
     @has(other_number, id) == (old self).has(other_number, id)
   }
 
+  claim every other: FrameNumber { identical(@lineup(other), (old self).lineup(other)) }
+
+  spec was_attacking = (old self).attacking(number)
+  spec was_direction = (old self).home_direction(number)
+  claim fails
+    == ((was_attacking is not none and attacking is not none and was_attacking != attacking)
+      or (was_direction is not none
+        and home_direction is not none
+        and was_direction != home_direction))
+
+  claim every other: FrameNumber {
+    if succeeds and other == number {
+      @attacking(other) == (attacking else was_attacking)
+        and @home_direction(other) == (home_direction else was_direction)
+    } else {
+      @attacking(other) == (old self).attacking(other)
+        and @home_direction(other) == (old self).home_direction(other)
+    }
+  }
+
   edit frame = @frames.get(number) else panic("a line's player is added first")
   if disagree(frame.attacking, attacking) { fail Problem.contradiction("attacking", number) }
   if disagree(frame.home_direction, home_direction) {
@@ -94,6 +148,22 @@ fn disagree<T: Equal>(first: T?, second: T?) -> Bool {
 }
 
 pub fn Tracking.into_frames(take self) -> List<Frame> {
+  // Each frame comes out once, in order and as it was.
+  claim every later in 0..result.size {
+    every earlier in 0..later { result[earlier].number < result[later].number }
+  }
+
+  claim every frame in result {
+    identical(frame.lineup(), @lineup(frame.number))
+      and frame.lineup().size > 0
+      and frame.attacking == @attacking(frame.number)
+      and frame.home_direction == @home_direction(frame.number)
+  }
+
+  claim every number: FrameNumber {
+    @lineup(number).is_empty() or any frame in result { frame.number == number }
+  }
+
   var frames = List<Frame>()
   for _, frame in take @frames { frames.push(frame) }
   frames.sort_by(frame => frame.number)
