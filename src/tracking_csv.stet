@@ -1,4 +1,6 @@
 // Reads tracking frames from CSV, which has a header and then a row for each player in each frame.
+part tracking_rows
+
 import csv
 import ./attack { Direction }
 import ./players { Component, Player, Team }
@@ -12,10 +14,49 @@ pub data Rejected { lines: List<BadLine> }
 // Returns the frames in order, or fails with all the bad lines. Broken CSV ends the search for
 // them, since it's unclear where the next row begins.
 pub fn read(text: Str, names: TeamNames) -> List<Frame> {
+  spec file = rows_in(text)
+
+  // One row with no team, or one that repeats an id, is enough to refuse the file, and is listed.
+  claim every row in file {
+    if team_in(row, "team", names) is none {
+      fails Rejected(rejected) and lists(rejected.lines, row)
+    }
+  }
+
+  claim every at, row in file {
+    if is_repeat(file, at, names) { fails Rejected(rejected) and lists(rejected.lines, row) }
+  }
+
+  // However bad the rest of their cells are, two rows with the same frame and id never both pass.
+  claim every at, row in file {
+    every above in 0..at {
+      if is_same_player(file[above], row) {
+        fails Rejected(rejected)
+          and (lists(rejected.lines, file[above]) or lists(rejected.lines, row))
+      }
+    }
+  }
+
   var tracking = Tracking.new(), bad_lines = List<BadLine>()
   {
     var rows = rows_of(text)
+    spec var done = 0
     while rows.next() {
+      invariant 0 <= done <= file.size and identical(rows_after(rows), file[done..])
+      invariant every at in 0..done {
+        if not is_complete(file[at], names) or is_repeat(file, at, names) {
+          lists(bad_lines, file[at])
+        }
+      }
+
+      invariant every at in 0..done {
+        if is_complete(file[at], names) {
+          frame_in(file[at]) is some(number) and tracking.has(number, text_in(file[at], "id"))
+        }
+      }
+
+      prove done < file.size and identical(file[done], rows)
+      spec done += 1
       add_row(edit tracking, rows, names) catch problem {
         bad_lines.push(BadLine { line: rows.line, problem })
       }
@@ -39,8 +80,18 @@ fn rows_of(text: Str) -> csv.Reader {
 }
 
 fn add_row(edit tracking: Tracking, row: csv.Reader, names: TeamNames) {
-  claim if cell(row, "team").is_empty() { fails }
+  claim if text_in(row, "team").is_empty() { fails }
   claim if succeeds { Tracking.add returned _ }
+  claim if succeeds {
+    is_complete(row, names)
+      and frame_in(row) is some(number)
+      and not (old tracking).has(number, text_in(row, "id"))
+  }
+
+  claim every number: FrameNumber, id: Text {
+    tracking.has(number, id)
+      == ((old tracking).has(number, id) or (is_complete(row, names) and has_id(row, number, id)))
+  }
 
   number = frame_number(cell(row, "frame"))
   id = cell(row, "id")

@@ -1,0 +1,82 @@
+// What a file's rows say, for the claims of `read`. None of this runs.
+part of tracking_csv
+
+// Each row of a file, as the reader that has just read it. There are none if the header is refused,
+// and none after broken CSV.
+spec fn rows_in(text: Str) -> [csv.Reader] {
+  if at_header(text) is some(header) { rows_after(header) } else { [] }
+}
+
+spec fn rows_after(reader: csv.Reader) -> [csv.Reader] {
+  decreases reader.remaining().size
+
+  row = at_next_row(reader) else return []
+  [row] + rows_after(row)
+}
+
+fn at_header(text: Str) -> csv.Reader? {
+  from text
+
+  rows_of(text) catch _ { return none }
+}
+
+fn at_next_row(reader: csv.Reader) -> csv.Reader? {
+  from reader
+
+  var moved = copy reader
+  has_row = moved.next() catch _ { false }
+  if has_row { moved } else { none }
+}
+
+spec fn text_in(row: csv.Reader, column: Str) -> Str { (row.get(column) else "").trim() }
+
+spec fn frame_in(row: csv.Reader) -> FrameNumber? {
+  FrameNumber.of(try text_in(row, "frame").to_int())
+}
+
+spec fn team_in(row: csv.Reader, column: Str, names: TeamNames) -> Team? {
+  name = text_in(row, column)
+  if name.is_empty() { return none }
+  if name.equals_no_case_ascii(names.home) { return :home }
+  if name.equals_no_case_ascii(names.away) { :away } else { none }
+}
+
+spec fn component_in(row: csv.Reader, column: Str) -> Component? {
+  Component.of(try text_in(row, column).to_float())
+}
+
+spec fn player_in(row: csv.Reader, names: TeamNames) -> Player? {
+  Player {
+    team: try team_in(row, "team", names),
+    x: try component_in(row, "x"),
+    y: try component_in(row, "y"),
+    vx: try component_in(row, "vx"),
+    vy: try component_in(row, "vy"),
+  }
+}
+
+// Whether a row has a frame, an id, a team, a position and a velocity.
+spec fn is_complete(row: csv.Reader, names: TeamNames) -> Bool {
+  frame_in(row) is not none
+    and not text_in(row, "id").is_empty()
+    and player_in(row, names) is not none
+}
+
+spec fn has_id(row: csv.Reader, number: FrameNumber, id: Str) -> Bool {
+  frame_in(row) == number and text_in(row, "id") == id
+}
+
+spec fn is_same_player(first: csv.Reader, second: csv.Reader) -> Bool {
+  frame_in(first) == frame_in(second) and text_in(first, "id") == text_in(second, "id")
+}
+
+// Whether a complete row above this one has its frame and id.
+spec fn is_repeat(rows: [csv.Reader], at: Int, names: TeamNames) -> Bool {
+  0 <= at < rows.size and any above in 0..at {
+    is_complete(rows[above], names) and is_same_player(rows[above], rows[at])
+  }
+}
+
+spec fn lists(bad_lines: [BadLine], row: csv.Reader) -> Bool {
+  any bad in bad_lines { bad.line == row.line }
+}
