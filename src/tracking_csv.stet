@@ -37,6 +37,38 @@ pub fn read(text: Str, names: TeamNames) -> List<Frame> {
     }
   }
 
+  // The frames are just those that the rows name, in order, and each holds just its rows' players.
+  claim if succeeds {
+    every at, frame in result {
+      identical(frame.lineup(), players_in(file, frame.number, names))
+        and not frame.lineup().is_empty()
+        and every earlier in 0..at { result[earlier].number < frame.number }
+    }
+  }
+
+  claim if succeeds {
+    every row in file {
+      any frame in result { frame_in(row) == frame.number }
+    }
+  }
+
+  // A frame has an attacking team, or a direction, just if one of its rows gives that one.
+  claim if succeeds {
+    every frame in result {
+      every team: Team {
+        (frame.attacking == team) == says_attacking(file, frame.number, team, names)
+      }
+    }
+  }
+
+  claim if succeeds {
+    every frame in result {
+      every direction: Direction {
+        (frame.home_direction == direction) == says_direction(file, frame.number, direction)
+      }
+    }
+  }
+
   var tracking = Tracking.new(), bad_lines = List<BadLine>()
   {
     var rows = rows_of(text)
@@ -54,6 +86,9 @@ pub fn read(text: Str, names: TeamNames) -> List<Frame> {
           frame_in(file[at]) is some(number) and tracking.has(number, text_in(file[at], "id"))
         }
       }
+
+      invariant if bad_lines.is_empty() { has_players_of(tracking, file[..done], names) }
+      invariant if bad_lines.is_empty() { has_attacks_of(tracking, file[..done], names) }
 
       prove done < file.size and identical(file[done], rows)
       spec done += 1
@@ -91,6 +126,31 @@ fn add_row(edit tracking: Tracking, row: csv.Reader, names: TeamNames) {
   claim every number: FrameNumber, id: Text {
     tracking.has(number, id)
       == ((old tracking).has(number, id) or (is_complete(row, names) and has_id(row, number, id)))
+  }
+
+  claim if succeeds {
+    every number: FrameNumber {
+      identical(
+        tracking.lineup(number),
+        (old tracking).lineup(number) + players_in([row], number, names),
+      )
+    }
+  }
+
+  claim if succeeds {
+    every number: FrameNumber, team: Team {
+      (tracking.attacking(number) == team)
+        == ((old tracking).attacking(number) == team
+          or (frame_in(row) == number and team_in(row, "attacking", names) == team))
+    }
+  }
+
+  claim if succeeds {
+    every number: FrameNumber, direction: Direction {
+      (tracking.home_direction(number) == direction)
+        == ((old tracking).home_direction(number) == direction
+          or (frame_in(row) == number and direction_in(row) == direction))
+    }
   }
 
   number = frame_number(cell(row, "frame"))

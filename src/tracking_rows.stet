@@ -80,3 +80,47 @@ spec fn is_repeat(rows: [csv.Reader], at: Int, names: TeamNames) -> Bool {
 spec fn lists(bad_lines: [BadLine], row: csv.Reader) -> Bool {
   any bad in bad_lines { bad.line == row.line }
 }
+
+// The players of a frame's rows, in the file's order.
+spec fn players_in(rows: [csv.Reader], number: FrameNumber, names: TeamNames) -> [Player] {
+  rows.flat_map(row => {
+    if frame_in(row) == number and player_in(row, names) is some(player) { [player] } else { [] }
+  })
+}
+
+spec fn direction_in(row: csv.Reader) -> Direction? {
+  Direction.from_name(text_in(row, "home_direction").lower_ascii())
+}
+
+spec fn says_attacking(
+  rows: [csv.Reader],
+  number: FrameNumber,
+  team: Team,
+  names: TeamNames,
+) -> Bool {
+  any row in rows {
+    frame_in(row) == number and team_in(row, "attacking", names) == team
+  }
+}
+
+spec fn says_direction(rows: [csv.Reader], number: FrameNumber, direction: Direction) -> Bool {
+  any row in rows { frame_in(row) == number and direction_in(row) == direction }
+}
+
+spec fn has_players_of(tracking: Tracking, rows: [csv.Reader], names: TeamNames) -> Bool {
+  (every number: FrameNumber {
+    identical(tracking.lineup(number), players_in(rows, number, names))
+  })
+    and every row in rows {
+      frame_in(row) is some(number) and not tracking.lineup(number).is_empty()
+    }
+}
+
+spec fn has_attacks_of(tracking: Tracking, rows: [csv.Reader], names: TeamNames) -> Bool {
+  (every number: FrameNumber, team: Team {
+    (tracking.attacking(number) == team) == says_attacking(rows, number, team, names)
+  })
+    and every number: FrameNumber, direction: Direction {
+      (tracking.home_direction(number) == direction) == says_direction(rows, number, direction)
+    }
+}
