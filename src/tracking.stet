@@ -102,6 +102,11 @@ pub fn Tracking.add(edit self, number: FrameNumber, id: Str, player: Player, lin
   frame.by_id[id] = Entry { player, line }
 }
 
+// Whether both are given, and aren't the same.
+pub spec fn differ<T: Exact + Equal>(first: T?, second: T?) -> Bool {
+  first is some(one) and second is some(other) and one != other
+}
+
 // Any of a frame's lines may say who attacks and which way home plays, but they can't disagree.
 pub fn Tracking.set_attack(
   edit self,
@@ -117,11 +122,7 @@ pub fn Tracking.set_attack(
 
   spec was_attacking = (old self).attacking(number)
   spec was_direction = (old self).home_direction(number)
-  claim fails
-    == ((was_attacking is not none and attacking is not none and was_attacking != attacking)
-      or (was_direction is not none
-        and home_direction is not none
-        and was_direction != home_direction))
+  claim fails == (differ(was_attacking, attacking) or differ(was_direction, home_direction))
 
   claim every other: FrameNumber {
     if succeeds and other == number {

@@ -5,7 +5,7 @@ import csv
 import ./attack { Direction }
 import ./players { Component, Player, Team }
 import ./problems { BadLine, Problem }
-import ./tracking { Frame, FrameNumber, TeamNames, Tracking }
+import ./tracking { Frame, FrameNumber, TeamNames, Tracking, differ }
 
 const required_columns: List<Text> = ["frame", "id", "team", "x", "y", "vx", "vy"]
 
@@ -15,6 +15,9 @@ pub data Rejected { lines: List<BadLine> }
 // them, since it's unclear where the next row begins.
 pub fn read(text: Str, names: TeamNames) -> List<Frame> {
   spec file = rows_in(text)
+
+  // A good file is always accepted.
+  claim if is_table(text) and every at in 0..file.size { is_good(file, at, names) } { succeeds }
 
   // One row with no team, or one that repeats an id, is enough to refuse the file, and is listed.
   claim every row in file {
@@ -89,6 +92,13 @@ pub fn read(text: Str, names: TeamNames) -> List<Frame> {
 
       invariant if bad_lines.is_empty() { has_players_of(tracking, file[..done], names) }
       invariant if bad_lines.is_empty() { has_attacks_of(tracking, file[..done], names) }
+      invariant if is_table(text) { is_unbroken(rows) }
+      invariant if every at in 0..done { is_good(file, at, names) } { bad_lines.is_empty() }
+      invariant every number: FrameNumber, id: Text {
+        if tracking.has(number, id) {
+          any at in 0..done { has_id(file[at], number, id) }
+        }
+      }
 
       prove done < file.size and identical(file[done], rows)
       spec done += 1
@@ -117,11 +127,13 @@ fn rows_of(text: Str) -> csv.Reader {
 fn add_row(edit tracking: Tracking, row: csv.Reader, names: TeamNames) {
   claim if text_in(row, "team").is_empty() { fails }
   claim if succeeds { Tracking.add returned _ }
-  claim if succeeds {
-    is_complete(row, names)
+  claim succeeds
+    == (is_complete(row, names)
+      and has_clear_attack(row, names)
       and frame_in(row) is some(number)
       and not (old tracking).has(number, text_in(row, "id"))
-  }
+      and not differ((old tracking).attacking(number), team_in(row, "attacking", names))
+      and not differ((old tracking).home_direction(number), direction_in(row)))
 
   claim every number: FrameNumber, id: Text {
     tracking.has(number, id)

@@ -124,3 +124,40 @@ spec fn has_attacks_of(tracking: Tracking, rows: [csv.Reader], names: TeamNames)
       (tracking.home_direction(number) == direction) == says_direction(rows, number, direction)
     }
 }
+
+// Whether the header is accepted, and the CSV is unbroken to its end.
+spec fn is_table(text: Str) -> Bool { at_header(text) is some(header) and is_unbroken(header) }
+
+spec fn is_unbroken(reader: csv.Reader) -> Bool {
+  decreases reader.remaining().size
+
+  if at_next_row(reader) is some(row) { is_unbroken(row) } else { is_at_end(reader) }
+}
+
+fn is_at_end(reader: csv.Reader) -> Bool {
+  var moved = copy reader
+  has_row = moved.next() catch _ { return false }
+  not has_row
+}
+
+// Whether each of a row's two optional cells is blank or can be understood.
+spec fn has_clear_attack(row: csv.Reader, names: TeamNames) -> Bool {
+  (text_in(row, "attacking").is_empty() or team_in(row, "attacking", names) is not none)
+    and (text_in(row, "home_direction").is_empty() or direction_in(row) is not none)
+}
+
+spec fn contradicts(first: csv.Reader, second: csv.Reader, names: TeamNames) -> Bool {
+  frame_in(first) == frame_in(second)
+    and (differ(team_in(first, "attacking", names), team_in(second, "attacking", names))
+      or differ(direction_in(first), direction_in(second)))
+}
+
+// Whether there's nothing wrong with a row, by itself or beside those above it.
+spec fn is_good(rows: [csv.Reader], at: Int, names: TeamNames) -> Bool {
+  0 <= at < rows.size
+    and is_complete(rows[at], names)
+    and has_clear_attack(rows[at], names)
+    and every above in 0..at {
+      not is_same_player(rows[above], rows[at]) and not contradicts(rows[above], rows[at], names)
+    }
+}
