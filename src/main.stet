@@ -3,6 +3,7 @@
 import cli
 import io
 import system
+import ./control { Model }
 import ./options { Options }
 import ./picture
 import ./report
@@ -16,7 +17,9 @@ table Unusable | message: Str {
 }
 
 fn read_frames(options: Options) -> List<Frame> {
-  claim if succeeds { tracking_csv.read returned _ }
+  claim if succeeds {
+    last tracking_csv.read returned frames and identical(result, frames)
+  }
 
   input = io.reader_or_stdin(options.tracking.path()).read_all()
   text = input.utf8() else fail Unusable.not_utf8
@@ -33,8 +36,35 @@ spec fn is_sum_of_frames(tally: Tally) -> Bool {
 }
 
 fn run(options: Options) {
-  // No picture is written until all of the data has been accepted.
+  // No picture is written, and no row printed, until all of the data has been accepted.
   claim before io.save(_, _, _) { read_frames returned _ }
+  claim before Console.print(_) { read_frames returned _ }
+
+  // Each frame is painted in turn, with its own players and attack, over those players' surface.
+  claim before picture.paint(surface, players, attack, _) {
+    at = picture.paint.calls.size
+    last read_frames returned frames
+      and at < frames.size
+      and identical(players, frames[at].lineup())
+      and attack.team == (frames[at].attacking else options.attacking)
+      and attack.home_direction == (frames[at].home_direction else options.home_direction)
+      and last Model.surface(_, modeled, _) returned made
+      and identical(modeled, players)
+      and identical(made, surface)
+  }
+
+  claim before Model.surface(_, _, grid) {
+    grid.pitch.length == options.length
+      and grid.pitch.width == options.width
+      and grid.columns == options.columns
+      and grid.rows == options.rows
+  }
+
+  claim before Tally.of(surface, threshold) {
+    threshold == options.threshold
+      and last picture.paint(painted, _, _, _) returned _
+      and identical(painted, surface)
+  }
 
   // The table has a row for each frame in turn, and then one for them all. In each, the counts add
   // up to the number of points.
@@ -51,7 +81,9 @@ fn run(options: Options) {
   }
 
   claim if succeeds {
-    last read_frames returned frames and report.row.calls.size == frames.size + 1
+    last read_frames returned frames
+      and picture.paint.calls.size == frames.size
+      and report.row.calls.size == frames.size + 1
   }
 
   frames = read_frames(options)
@@ -61,6 +93,7 @@ fn run(options: Options) {
   Console.print(report.header())
   var overall = Tally {}
   for done, frame in frames {
+    invariant picture.paint.calls.size == done
     invariant report.row.calls.size == done and is_sum_of_frames(overall)
     invariant overall.home + overall.away + overall.contested == points * done
 
@@ -83,6 +116,8 @@ fn run(options: Options) {
 fn complain(message: Str) { Log.line("pitch-control: {system.unquoted_line(message)}") }
 
 fn main() -> u8 {
+  claim if tracking_csv.read failed _ { result == 1 }
+
   options = cli.read<Options>("pitch-control") catch e { return cli.report(e) }
   run(options) catch failure {
     match failure {
