@@ -12,12 +12,26 @@ test "a player drifts while reacting, and then runs at top speed" {
   expect model.arrival_time(runner, Vector { x: 9.0, y: 9.0 }) == 2.5
 }
 
+test "a velocity above the top speed counts in full" {
+  runner = Player { team: :home, x: 0.0, y: 0.0, vx: 60.0, vy: -80.0 }
+  model = Model { ..usual, reaction_time: 0.5 }
+  expect model.arrival_time(runner, Vector { x: 30.0, y: -40.0 }) == 0.5
+}
+
 test "a lead turns into odds by the logistic curve" {
   expect usual.chances(2.0, 2.0).home == 0.5
   expect usual.chances(2.0, 2.25).home == 0.731059
   expect usual.chances(2.5, 2.0).home == 0.119203
   expect Model { ..usual, sharpness: 8.0 }.chances(2.0, 2.25).home == 0.880797
   expect usual.chances(1.0, 1000.0).home == 1
+}
+
+// The claims of `chances` rest on a check that panics, so this looks for times that would reach it.
+test "any two times give chances, however near or far apart they are" (model: Model, time: F64) {
+  if not (time >= 0.0) { return }
+  later = each(time, time * (1.0 + F64.epsilon()), time + 1e-300, time + 1e12, F64.infinity())
+  expect model.chances(time, later).home >= 0.5
+  expect model.chances(later, time).away >= 0.5
 }
 
 test "running toward a point beats standing as far from it" {

@@ -158,6 +158,13 @@ test "a setting that's out of range is refused" with scenarios {
     ("--columns", "0"),
     ("--width", "0"),
     ("--home", "Away"),
+    ("--home", "''"),
+    ("--reaction-time", "1000.1"),
+    ("--top-speed", "1000.1"),
+    ("--length", "0.9"),
+    ("--length", "1000.1"),
+    ("--rows", "10001"),
+    ("--size", "10001"),
     ("--size", "99"),
     ("--home-color", "#ff000080"),
   )
@@ -166,6 +173,28 @@ test "a setting that's out of range is refused" with scenarios {
     result = run_command("{strip} {option} {value}")
     expect result.exit_code == 2 and result.stdout == ""
     expect result.stderr.contains(option)
+  })
+}
+
+test "a setting at either end of its range is accepted" with scenarios {
+  flags = each(
+    "--length 1 --width 1000 --reaction-time 0 --top-speed 0.001 --threshold 0.5",
+    "--length 1000 --width 1 --reaction-time 1000 --top-speed 1000 --threshold 0.999999",
+  )
+
+  with_tool(() => {
+    result = run_command("duel.csv out --columns 5 --rows 1 --size 100 {flags}")
+    expect result.exit_code == 0 and result.stderr == ""
+  })
+}
+
+test "a picture replaces the file of its name, and other files stay" with scenarios {
+  with_tool(() => {
+    write_file("out/frame-000001.ppm", "stale")
+    write_file("out/frame-000003.ppm", "earlier")
+    expect overall_cells(strip) == "6 3 1"
+    expect end_colors("out/frame-000001.ppm") == ("f08028", "1858c0")
+    expect read_file_bytes("out/frame-000003.ppm") == "earlier".bytes
   })
 }
 

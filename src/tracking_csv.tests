@@ -121,3 +121,49 @@ test "just the lines with a repeated id or no team are rejected" (rows: List<(Fe
   expect expected.is_empty()
   expect frames.sum(frame => frame.players().size) == rows.size
 }
+
+test "a line's number counts blank lines, and line breaks inside quotes" {
+  rows = """
+    frame,id,team,x,y,vx,vy,note
+    1,4,home,0,0,0,0,"two
+    lines"
+
+    1,9,home,0,0,0,0,
+    1,9,home,0,0,0,0,"two
+    more"
+    1,5,,0,0,0,0,
+    """
+
+  ending = each("\n", "\r\n")
+  expect complaints(rows.replace("\n", ending)) == [
+    "line 6: player '9' appears twice in frame 1, first on line 5",
+    "line 8: player '5' has no team",
+  ]
+
+  expect complaints("\n\nframe,id,x,y,vx,vy") == ["line 3: there's no column called 'team'"]
+}
+
+test "ids are compared as text, with their case, and frames as numbers" {
+  expect complaints(header + "1,gk,home,0,0,0,0\n1,GK,away,0,0,0,0") == []
+  expect complaints(header + "1,9,home,0,0,0,0\n1,09,away,0,0,0,0") == []
+  expect complaints(header + "1,9,home,0,0,0,0\n01,9,away,0,0,0,0")
+    == ["line 3: player '9' appears twice in frame 1, first on line 2"]
+}
+
+test "a row whose player can't be read isn't the first appearance of its id" {
+  expect complaints(header + "1,9,,0,0,0,0\n1,9,home,0,0,0,0\n1,9,home,0,0,0,0") == [
+    "line 2: player '9' has no team",
+    "line 4: player '9' appears twice in frame 1, first on line 3",
+  ]
+}
+
+test "a blank cell doesn't undo what an earlier line said of the attack" {
+  frames = read(attack_header + "1,4,away,0,0,0,0,away,left\n1,9,home,0,0,0,0,,", TeamNames {})
+  expect frames[0].attack(Attack { team: :home, home_direction: :right })
+    == Attack { team: :away, home_direction: :left }
+}
+
+test "positions and velocities may be a million from 0" {
+  expect read(header + "0,9,home,1000000,-1000000,-1e6,1e6", TeamNames {})[0].players()
+    == [Player { team: :home, x: 1e6, y: -1e6, vx: -1e6, vy: 1e6 }]
+}
