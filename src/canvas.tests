@@ -47,3 +47,9 @@ test "an arrow's head is at its tip" {
     expect canvas.pixel(14, row)[0] > 0
   }
 }
+
+test "an arrow's head is no longer than the arrow" {
+  var canvas = blank(20, 7)
+  canvas.arrow(vec2(16.5, 3.5), vec2(18.5, 3.5), 0.5, 12, white)
+  for line in sketch(canvas) { expect line.starts_with("...............") }
+}

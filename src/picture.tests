@@ -94,6 +94,29 @@ test "the arrow above the pitch points right, whoever attacks and whichever way"
   }
 }
 
+test "a player's arrow has its head at the far end, and turns with the picture" {
+  attack = Attack { team: each(Team.all), home_direction: each(:left, :right) }
+  turn = if (attack.team == :home) == (attack.home_direction == :right) { 1 } else { -1 }
+
+  // In the picture, they run from column 1200 to 1360 along row 300, at twice the usual size.
+  ahead = F64(turn)
+  runner = Player { team: :home, x: 10.0 * ahead, y: 20.0 * ahead, vx: 8.0 * ahead, vy: 0.0 }
+  canvas = painted([runner], attack, 2000)
+  expect canvas.pixel(1182, 300) == to_pixel(ink)  // The player's dark ring.
+  expect canvas.pixel(1360, 300) == to_pixel(white) and canvas.pixel(1366, 300) == red
+
+  // Each barb is white, with a dark edge.
+  for (barb, edge) in [(293, 290), (306, 309)] {
+    expect canvas.pixel(1348, barb) == to_pixel(white)
+    expect canvas.pixel(1348, edge) == to_pixel(ink)
+  }
+}
+
+test "the penalty spots are painted" {
+  canvas = painted([], home_to_right)
+  for column in [160, 840] { expect canvas.pixel(column, 350) == to_pixel(chalk) }
+}
+
 type Few = Int where 1 <= it <= 4
 type Near = Int where -45 <= it <= 45
 
