@@ -7,7 +7,7 @@
 1. At every grid point, the two teams' probabilities sum to one.
 2. The team that can get to a point sooner is never the less likely to win it.
 3. Every grid point is the center of a cell inside the pitch, and there are columns times rows of them.
-4. The cells that each team controls and the contested cells add up to the number of points.
+4. The cells that each team controls and the contested cells add up to the number of points, in each frame and over all of them.
 5. A player id that appears twice in a frame is rejected along with its line, and so is a player with no team.
 6. In every picture, the attacking team plays from left to right.
 
@@ -15,6 +15,8 @@
 - Rows may come in any order, and frames are printed in order of their numbers. Other columns are ignored.
 - Spaces around a cell are ignored. So is the case of ASCII letters in column names, team names and directions, but not in ids.
 - An id is unique across both teams, so two players can't both be `9`.
+- A row that's rejected for its frame, team, position or velocity isn't its id's first appearance. So the next row with that id is only listed once the first is mended.
+- A line's number counts blank lines, and line breaks inside quotes. A row that spans lines is named by its first.
 - A row for the ball or a referee is rejected, since it's on neither team.
 - A line that isn't valid CSV, or has the wrong number of cells, is the last bad line that's listed.
 - A file with no frames is refused.

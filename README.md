@@ -43,9 +43,19 @@ Proved:
 - Every grid point is inside the pitch, within a nanometer of its cell's center, and there are columns times rows of them.
 - A team's time at a point is that of its quickest player. The formula for a player's time is only tested.
 - Each team's count is the number of cells where it's above the threshold. With the contested cells, a frame's counts add up to the number of points.
-- The three shares are never negative, and add up to exactly 100%. Printing them is only tested.
-- A frame refuses an id that it already has, and a row with a blank team is refused. That such a row is reported with its line, and stops the run, is only tested.
+- The `all` row's counts are the sums of the frames' counts, and add up to the number of points times the number of frames.
+- The three shares are never negative, and add up to exactly 100%. Printing the counts and the shares is only tested.
+- One row with no team, or with the frame and id of a row above it, is enough to refuse the file, and its line is in the list of bad lines. If the player in the row above can't be read, at least one of the two is listed. The command then exits with 1, before any picture or row of the table. Printing the list is only tested.
+- A file whose header is accepted, whose CSV is unbroken and whose rows are all good is read without complaint. Its frames come out once each and in order, with exactly their rows' players, and the attacking team and direction that those rows give.
+- Each frame is painted and counted with its own players, on the pitch and grid that the options give. Its attack is the one that its rows give, or else the options'.
+- In every picture, the mapping between the pitch and the pixels puts the attack from left to right, with its left wing at the top. That holds for where things are drawn, down to a centimeter on the pitch, and for the place that a pixel takes its color from. What's painted there is only tested.
+
+The proofs about the file start from the rows that the CSV library reads. Matching the header's names, and counting the line that a row is on, are only tested.
 
 Checked on every call: the team that arrives sooner gets at least an even chance.
 
-Only tested: the probabilities' values, which are compared with a plain model; reading the CSV; the row for all frames; and the pictures, including that the attack goes left to right.
+Only tested:
+- The probabilities' values, and the blend at each pixel, which are both compared with plain models.
+- The players, their arrows, the markings and the arrow above the pitch, and saving each picture under its frame's name.
+- Reading the options, and that the model's settings, the teams' names, the colors and the size take effect.
+- The wording of messages, and that a refused file's list has no good line in it.

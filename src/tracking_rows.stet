@@ -14,6 +14,7 @@ spec fn rows_after(reader: csv.Reader) -> [csv.Reader] {
   [row] + rows_after(row)
 }
 
+// These step the same CSV reader that `read` does, so the claims rely on it, and on `rows_of`.
 fn at_header(text: Str) -> csv.Reader? {
   from text
 
@@ -77,6 +78,7 @@ spec fn is_repeat(rows: [csv.Reader], at: Int, names: TeamNames) -> Bool {
   }
 }
 
+// Whether a row's line is among the bad ones.
 spec fn lists(bad_lines: [BadLine], row: csv.Reader) -> Bool {
   any bad in bad_lines { bad.line == row.line }
 }
@@ -107,6 +109,7 @@ spec fn says_direction(rows: [csv.Reader], number: FrameNumber, direction: Direc
   any row in rows { frame_in(row) == number and direction_in(row) == direction }
 }
 
+// These two say that what's been gathered so far is just what the rows say.
 spec fn has_players_of(tracking: Tracking, rows: [csv.Reader], names: TeamNames) -> Bool {
   (every number: FrameNumber {
     identical(tracking.lineup(number), players_in(rows, number, names))
