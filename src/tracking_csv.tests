@@ -150,10 +150,21 @@ test "ids are compared as text, with their case, and frames as numbers" {
     == ["line 3: player '9' appears twice in frame 1, first on line 2"]
 }
 
-test "a row whose player can't be read isn't the first appearance of its id" {
-  expect complaints(header + "1,9,,0,0,0,0\n1,9,home,0,0,0,0\n1,9,home,0,0,0,0") == [
+test "a repeated id is listed even if its first row is bad too" {
+  rows = """
+    1,9,,0,0,0,0
+    1,9,home,0,0,0,0
+    1,9,home,0,0,0,0
+    1,4,away,NaN,0,0,0
+    1,4,away,0,0,0,0
+    """
+
+  expect complaints(header + rows) == [
     "line 2: player '9' has no team",
-    "line 4: player '9' appears twice in frame 1, first on line 3",
+    "line 3: player '9' appears twice in frame 1, first on line 2",
+    "line 4: player '9' appears twice in frame 1, first on line 2",
+    "line 5: x has to be a number from -1000000 to 1000000, but it's 'NaN'",
+    "line 6: player '4' appears twice in frame 1, first on line 5",
   ]
 }
 
