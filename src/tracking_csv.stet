@@ -27,17 +27,7 @@ pub fn read(text: Str, names: TeamNames) -> List<Frame> {
   }
 
   claim every at, row in file {
-    if is_repeat(file, at, names) { fails Rejected(rejected) and lists(rejected.lines, row) }
-  }
-
-  // However bad the rest of their cells are, two rows with the same frame and id never both pass.
-  claim every at, row in file {
-    every above in 0..at {
-      if is_same_player(file[above], row) {
-        fails Rejected(rejected)
-          and (lists(rejected.lines, file[above]) or lists(rejected.lines, row))
-      }
-    }
+    if is_repeat(file, at) { fails Rejected(rejected) and lists(rejected.lines, row) }
   }
 
   // The frames are just those that the rows name, in order, and each holds just its rows' players.
@@ -79,9 +69,7 @@ pub fn read(text: Str, names: TeamNames) -> List<Frame> {
     while rows.next() {
       invariant 0 <= done <= file.size and identical(rows_after(rows), file[done..])
       invariant every at in 0..done {
-        if not is_complete(file[at], names) or is_repeat(file, at, names) {
-          lists(bad_lines, file[at])
-        }
+        if not is_complete(file[at], names) or is_repeat(file, at) { lists(bad_lines, file[at]) }
       }
 
       invariant every at in 0..done {

@@ -106,11 +106,8 @@ test "just the lines with a repeated id or no team are rejected" (rows: List<(Fe
   var text = header, seen = List<(Few, Few)>(), expected = List<Int>()
   for index, (frame, id, team) in rows {
     text.add("{frame},{id},{team?.name else ""},0,0,0,0\n")
-    if team is none or seen.has((frame, id)) {
-      expected.push(index + 2)
-    } else {
-      seen.push((frame, id))
-    }
+    if team is none or seen.has((frame, id)) { expected.push(index + 2) }
+    seen.push((frame, id))
   }
 
   frames = read(text, TeamNames {}) catch rejected {

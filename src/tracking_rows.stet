@@ -71,11 +71,9 @@ spec fn is_same_player(first: csv.Reader, second: csv.Reader) -> Bool {
   frame_in(first) == frame_in(second) and text_in(first, "id") == text_in(second, "id")
 }
 
-// Whether a complete row above this one has its frame and id.
-spec fn is_repeat(rows: [csv.Reader], at: Int, names: TeamNames) -> Bool {
-  0 <= at < rows.size and any above in 0..at {
-    is_complete(rows[above], names) and is_same_player(rows[above], rows[at])
-  }
+// Whether a row above this one has its frame and id, however bad the rest of either row is.
+spec fn is_repeat(rows: [csv.Reader], at: Int) -> Bool {
+  0 <= at < rows.size and any above in 0..at { is_same_player(rows[above], rows[at]) }
 }
 
 // Whether a row's line is among the bad ones.
