@@ -15,7 +15,7 @@
 - Rows may come in any order, and frames are printed in order of their numbers. Other columns are ignored.
 - Spaces around a cell are ignored. So is the case of ASCII letters in column names, team names and directions, but not in ids.
 - An id is unique across both teams, so two players can't both be `9`.
-- A row that's rejected for its frame, team, position or velocity isn't its id's first appearance. So the next row with that id is only listed once the first is mended.
+- A bad line is listed once, for the first fault that's found. It still counts as an appearance of its id, if its frame and id can be read.
 - A line's number counts blank lines, and line breaks inside quotes. A row that spans lines is named by its first.
 - A row for the ball or a referee is rejected, since it's on neither team.
 - A line that isn't valid CSV, or has the wrong number of cells, is the last bad line that's listed.

@@ -45,7 +45,7 @@ fn run(options: Options) {
     at = picture.paint.calls.size
     last read_frames returned frames
       and at < frames.size
-      and identical(players, frames[at].lineup())
+      and identical(players, frames[at].players)
       and attack.team == (frames[at].attacking else options.attacking)
       and attack.home_direction == (frames[at].home_direction else options.home_direction)
       and last Model.surface(_, modeled, _) returned made
@@ -97,7 +97,7 @@ fn run(options: Options) {
     invariant report.row.calls.size == done and is_sum_of_frames(overall)
     invariant overall.home + overall.away + overall.contested == points * done
 
-    players = frame.players()
+    players = frame.players
     surface = options.model().surface(players, options.grid())
     attack = frame.attack(fallback: options.attack())
     canvas = picture.paint(surface, players, attack, options.style())

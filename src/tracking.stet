@@ -8,19 +8,20 @@ pub type FrameNumber = Int where it >= 0
 // What the input calls the two teams.
 pub data TeamNames { home: Text = "home", away: Text = "away" }
 
-// A player, and the line of the input that they came from.
-type Entry { player: Player, line: Size }
-
 pub type Frame {
   pub readonly number: FrameNumber,
-  by_id: Map<Text, Entry> = Map(),
+  pub readonly players: List<Player> = [],
   pub readonly attacking: Team? = none,
   pub readonly home_direction: Direction? = none,
 }
 
 // Lines may come in any order, so a frame can gain players until the input ends.
-pub type Tracking { frames: Map<FrameNumber, Frame> = Map() }
-  claim every number, frame in @frames { frame.number == number and frame.by_id.size > 0 }
+pub type Tracking {
+  frames: Map<FrameNumber, Frame> = Map(),
+  // The line on which each id first appears in each frame, even if that line was rejected.
+  first_lines: Map<FrameNumber, Map<Text, Size>> = Map(),
+}
+  claim every number, frame in @frames { frame.number == number and frame.players.size > 0 }
 
 pub fn TeamNames.team_of(self, id: Str, name: Str) -> Team {
   claim if name.is_empty() { fails }
@@ -37,15 +38,6 @@ pub fn TeamNames.find(self, name: Str) -> Team {
   fail Problem.unknown_team(name, @home, @away)
 }
 
-// The frame's players, in the order that they were added.
-pub spec fn Frame.lineup(self) -> [Player] { @by_id.entry_list().map(entry => entry.value.player) }
-
-pub fn Frame.players(self) -> List<Player> {
-  claim identical(result, @lineup())
-
-  @by_id.map((_, entry) => entry.player)
-}
-
 // What the frame's lines say of the attack, with the rest taken from `fallback`.
 pub fn Frame.attack(self, fallback: Attack) -> Attack {
   claim result.team == (@attacking else fallback.team)
@@ -60,11 +52,11 @@ pub fn Frame.attack(self, fallback: Attack) -> Attack {
 pub fn Tracking.new() -> Tracking { Tracking {} }
 
 pub spec fn Tracking.has(self, number: FrameNumber, id: Str) -> Bool {
-  @frames.get(number) is some(frame) and frame.by_id.has(id)
+  @first_lines.get(number) is some(lines) and lines.has(id)
 }
 
 pub spec fn Tracking.lineup(self, number: FrameNumber) -> [Player] {
-  if @frames.get(number) is some(frame) { frame.lineup() } else { [] }
+  if @frames.get(number) is some(frame) { frame.players } else { [] }
 }
 
 pub spec fn Tracking.attacking(self, number: FrameNumber) -> Team? {
@@ -75,20 +67,29 @@ pub spec fn Tracking.home_direction(self, number: FrameNumber) -> Direction? {
   if @frames.get(number) is some(frame) { frame.home_direction } else { none }
 }
 
-pub fn Tracking.add(edit self, number: FrameNumber, id: Str, player: Player, line: Size) {
+pub fn Tracking.add_id(edit self, number: FrameNumber, id: Str, line: Size) {
   claim fails == (id.is_empty() or (old self).has(number, id))
-  claim if succeeds { @has(number, id) }
 
-  // No player is forgotten, and none appears from nowhere.
+  // No id is forgotten, and none appears from nowhere.
   claim every other_number: FrameNumber, other_id: Text {
-    (other_number == number and other_id == id and succeeds)
-      or @has(other_number, other_id) == (old self).has(other_number, other_id)
+    @has(other_number, other_id)
+      == ((old self).has(other_number, other_id)
+        or (other_number == number and other_id == id and succeeds))
   }
 
+  claim identical(@frames, old @frames)
+
+  if id.is_empty() { fail Problem.no_id }
+  edit lines = @first_lines.get_or_insert(number, Map())
+  if lines.get(id) is some(first_line) { fail Problem.repeated_id(id, number, first_line) }
+  lines[id] = line
+}
+
+pub fn Tracking.add_player(edit self, number: FrameNumber, player: Player) {
   // The player goes at the end of their own frame, and nothing else changes.
   claim every other: FrameNumber {
     before = (old self).lineup(other)
-    identical(@lineup(other), if succeeds and other == number { before + [player] } else { before })
+    identical(@lineup(other), if other == number { before + [player] } else { before })
   }
 
   claim every other: FrameNumber {
@@ -96,10 +97,9 @@ pub fn Tracking.add(edit self, number: FrameNumber, id: Str, player: Player, lin
       and @home_direction(other) == (old self).home_direction(other)
   }
 
-  if id.is_empty() { fail Problem.no_id }
-  edit frame = @frames.get_or_insert(number, Frame { number })
-  if frame.by_id.get(id) is some(first) { fail Problem.repeated_id(id, number, first.line) }
-  frame.by_id[id] = Entry { player, line }
+  claim identical(@first_lines, old @first_lines)
+
+  @frames.get_or_insert(number, Frame { number }).players.push(player)
 }
 
 // Whether both are given, and aren't the same.
@@ -114,10 +114,7 @@ pub fn Tracking.set_attack(
   attacking: Team?,
   home_direction: Direction?,
 ) {
-  claim every other_number: FrameNumber, id: Text {
-    @has(other_number, id) == (old self).has(other_number, id)
-  }
-
+  claim identical(@first_lines, old @first_lines)
   claim every other: FrameNumber { identical(@lineup(other), (old self).lineup(other)) }
 
   spec was_attacking = (old self).attacking(number)
@@ -155,8 +152,8 @@ pub fn Tracking.into_frames(take self) -> List<Frame> {
   }
 
   claim every frame in result {
-    identical(frame.lineup(), @lineup(frame.number))
-      and frame.lineup().size > 0
+    identical(frame.players, @lineup(frame.number))
+      and frame.players.size > 0
       and frame.attacking == @attacking(frame.number)
       and frame.home_direction == @home_direction(frame.number)
   }

@@ -33,8 +33,8 @@ pub fn read(text: Str, names: TeamNames) -> List<Frame> {
   // The frames are just those that the rows name, in order, and each holds just its rows' players.
   claim if succeeds {
     every at, frame in result {
-      identical(frame.lineup(), players_in(file, frame.number, names))
-        and not frame.lineup().is_empty()
+      identical(frame.players, players_in(file, frame.number, names))
+        and not frame.players.is_empty()
         and every earlier in 0..at { result[earlier].number < frame.number }
     }
   }
@@ -73,8 +73,8 @@ pub fn read(text: Str, names: TeamNames) -> List<Frame> {
       }
 
       invariant every at in 0..done {
-        if is_complete(file[at], names) {
-          frame_in(file[at]) is some(number) and tracking.has(number, text_in(file[at], "id"))
+        if frame_in(file[at]) is some(number) and not text_in(file[at], "id").is_empty() {
+          tracking.has(number, text_in(file[at], "id"))
         }
       }
 
@@ -114,7 +114,6 @@ fn rows_of(text: Str) -> csv.Reader {
 
 fn add_row(edit tracking: Tracking, row: csv.Reader, names: TeamNames) {
   claim if text_in(row, "team").is_empty() { fails }
-  claim if succeeds { Tracking.add returned _ }
   claim succeeds
     == (is_complete(row, names)
       and has_clear_attack(row, names)
@@ -125,7 +124,7 @@ fn add_row(edit tracking: Tracking, row: csv.Reader, names: TeamNames) {
 
   claim every number: FrameNumber, id: Text {
     tracking.has(number, id)
-      == ((old tracking).has(number, id) or (is_complete(row, names) and has_id(row, number, id)))
+      == ((old tracking).has(number, id) or (not id.is_empty() and has_id(row, number, id)))
   }
 
   claim if succeeds {
@@ -155,6 +154,10 @@ fn add_row(edit tracking: Tracking, row: csv.Reader, names: TeamNames) {
 
   number = frame_number(cell(row, "frame"))
   id = cell(row, "id")
+
+  // The id comes first, so that a repeat is found even if the rest of this row is bad.
+  tracking.add_id(number, id, row.line)
+
   player = Player {
     team: names.team_of(id, cell(row, "team")),
     x: component(row, "x"),
@@ -163,7 +166,7 @@ fn add_row(edit tracking: Tracking, row: csv.Reader, names: TeamNames) {
     vy: component(row, "vy"),
   }
 
-  tracking.add(number, id, player, row.line)
+  tracking.add_player(number, player)
   tracking.set_attack(number, attacking(row, names), home_direction(row))
 }
 

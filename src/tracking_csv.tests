@@ -12,13 +12,13 @@ test "columns are found by name, whatever their order, case and spacing" {
   text = "\u{feff}VY, vx ,Y,X,note,Team,Id,Frame\r\n4,-3, 2.5 ,1e1,\"a, b\", Away ,9,7\r\n\r\n"
   frames = read(text, TeamNames {})
   expect frames.map(frame => frame.number) == [7]
-  expect frames[0].players() == [Player { team: :away, x: 10.0, y: 2.5, vx: -3.0, vy: 4.0 }]
+  expect frames[0].players == [Player { team: :away, x: 10.0, y: 2.5, vx: -3.0, vy: 4.0 }]
 }
 
 test "players read back as they were written" (players: List<Player>) {
   var text = header
   for id, p in players { text.add("1,{id},{p.team.name},{p.x},{p.y},{p.vx},{p.vy}\n") }
-  expect read(text, TeamNames {}).flat_map(frame => frame.players()) == players
+  expect read(text, TeamNames {}).flat_map(frame => frame.players) == players
 }
 
 test "every bad line is named" {
@@ -116,7 +116,7 @@ test "just the lines with a repeated id or no team are rejected" (rows: List<(Fe
   }
 
   expect expected.is_empty()
-  expect frames.sum(frame => frame.players().size) == rows.size
+  expect frames.sum(frame => frame.players.size) == rows.size
 }
 
 test "a line's number counts blank lines, and line breaks inside quotes" {
@@ -172,6 +172,6 @@ test "a blank cell doesn't undo what an earlier line said of the attack" {
 }
 
 test "positions and velocities may be a million from 0" {
-  expect read(header + "0,9,home,1000000,-1000000,-1e6,1e6", TeamNames {})[0].players()
+  expect read(header + "0,9,home,1000000,-1000000,-1e6,1e6", TeamNames {})[0].players
     == [Player { team: :home, x: 1e6, y: -1e6, vx: -1e6, vy: 1e6 }]
 }
