@@ -175,3 +175,8 @@ test "positions and velocities may be a million from 0" {
   expect read(header + "0,9,home,1000000,-1000000,-1e6,1e6", TeamNames {})[0].players
     == [Player { team: :home, x: 1e6, y: -1e6, vx: -1e6, vy: 1e6 }]
 }
+
+test "columns that aren't used may share a name" {
+  names = each("note,note", "Speed,speed", " , ")
+  expect complaints("frame,id,team,x,y,vx,vy,{names}\n1,9,home,0,0,0,0,a,b") == []
+}
