@@ -180,3 +180,47 @@ test "columns that aren't used may share a name" {
   names = each("note,note", "Speed,speed", " , ")
   expect complaints("frame,id,team,x,y,vx,vy,{names}\n1,9,home,0,0,0,0,a,b") == []
 }
+
+// A row with every column that's used, as a name and a cell for each.
+const full_row: List<(Text, Text)> = [
+  ("frame", "7"),
+  ("id", "9"),
+  ("team", "away"),
+  ("x", "1"),
+  ("y", "2"),
+  ("vx", "3"),
+  ("vy", "4"),
+  ("attacking", "away"),
+  ("home_direction", "left"),
+]
+
+fn quoted(text: Str) -> Text { "\"{text.replace("\"", "\"\"")}\"" }
+
+test "no other column changes what's read, wherever it is and whatever it holds" (
+  others: List<(Few, Text, u8)>,
+  any_name: Text,
+) {
+  var columns = copy full_row
+  for (choice, content, at) in others {
+    name: Text = match choice {
+      0 => ""
+      1 => "note"
+      else => "({any_name})"
+    }
+
+    columns.insert(Int(at) % (columns.size + 1), (quoted(name), quoted(content)))
+  }
+
+  text =
+    columns.map(column => column.0).join(",") + "\n" + columns.map(column => column.1).join(",")
+  frames = read(text, TeamNames {})
+  expect frames.map(frame => (frame.number, frame.attacking, frame.home_direction))
+    == [(7, some(Team.away), some(Direction.left))]
+  expect frames[0].players == [Player { team: :away, x: 1.0, y: 2.0, vx: 3.0, vy: 4.0 }]
+}
+
+test "a column that's used can't be given twice" {
+  name = full_row[each(0..full_row.size)].0
+  text = full_row.map(column => column.0).join(",") + ", {name.upper_ascii()}"
+  expect read(text, TeamNames {}) fails Rejected { lines: [BadLine { line: 1, .. }] }
+}
