@@ -12,7 +12,7 @@
 6. In every picture, the attacking team plays from left to right.
 
 ## Other rules
-- Rows may come in any order, and frames are printed in order of their numbers. Other columns are ignored.
+- Rows may come in any order, and frames are printed in order of their numbers. Other columns are ignored, even if they share a name, but a column that's used can't be given twice.
 - Spaces around a cell are ignored. So is the case of ASCII letters in column names, team names and directions, but not in ids.
 - An id is unique across both teams, so two players can't both be `9`.
 - A bad line is listed once, for the first fault that's found. It still counts as an appearance of its id, if its frame and id can be read.

@@ -4,6 +4,7 @@ import csv
 pub type Problem =
   | bad_csv(csv.ErrorKind)
   | missing_column(name: Text)
+  | repeated_column(name: Text)
   | bad_frame_number(cell: Text)
   | bad_component(column: Text, cell: Text)
   | no_id
@@ -19,6 +20,7 @@ pub fn BadLine.message(self) -> Text {
   reason: Text = match @problem {
     :bad_csv(kind) => "{kind.message()}"
     :missing_column(name) => "there's no column called '{name}'"
+    :repeated_column(name) => "there's more than one column called '{name}'"
     :bad_frame_number(cell) => "frame has to be a whole number, 0 or more, but it's '{cell}'"
     :bad_component(column, cell) =>
       "{column} has to be a number from -1000000 to 1000000, but it's '{cell}'"

@@ -5,9 +5,11 @@ import csv
 import ./attack { Direction }
 import ./players { Component, Player, Team }
 import ./problems { BadLine, Problem }
+import ./sheet
 import ./tracking { Frame, FrameNumber, TeamNames, Tracking, differ }
 
 const required_columns: List<Text> = ["frame", "id", "team", "x", "y", "vx", "vy"]
+const optional_columns: List<Text> = ["attacking", "home_direction"]
 
 pub data Rejected { lines: List<BadLine> }
 
@@ -72,55 +74,48 @@ pub fn read(text: Str, names: TeamNames) -> List<Frame> {
         if not is_complete(file[at], names) or is_repeat(file, at) { lists(bad_lines, file[at]) }
       }
 
-      invariant every at in 0..done {
-        if frame_in(file[at]) is some(number) and not text_in(file[at], "id").is_empty() {
-          tracking.has(number, text_in(file[at], "id"))
-        }
-      }
-
+      invariant has_ids_of(tracking, file[..done])
       invariant if bad_lines.is_empty() { has_players_of(tracking, file[..done], names) }
       invariant if bad_lines.is_empty() { has_attacks_of(tracking, file[..done], names) }
       invariant if is_table(text) { is_unbroken(rows) }
       invariant if every at in 0..done { is_good(file, at, names) } { bad_lines.is_empty() }
-      invariant every number: FrameNumber, id: Text {
-        if tracking.has(number, id) {
-          any at in 0..done { has_id(file[at], number, id) }
-        }
-      }
 
       prove done < file.size and identical(file[done], rows)
+      proof good_rows_fit(tracking, file, done, names)
       spec done += 1
       add_row(edit tracking, rows, names) catch problem {
-        bad_lines.push(BadLine { line: rows.line, problem })
+        bad_lines.push(BadLine { line: rows.line(), problem })
       }
     }
+
+    prove done == file.size and identical(file[..done], file)
   } catch csv.ParseError(e) {
     bad_lines.push(BadLine { line: e.line, problem: :bad_csv(e.kind) })
   }
 
   if not bad_lines.is_empty() { fail Rejected { lines: bad_lines } }
+  prove has_players_of(tracking, file, names) and has_attacks_of(tracking, file, names)
   tracking.into_frames()
 }
 
-fn rows_of(text: Str) -> csv.Reader {
-  var rows = csv.named_reader(text, ',')
-  rows.rename_columns(name => name.trim().lower_ascii())
-
+fn rows_of(text: Str) -> sheet.Reader {
+  rows = sheet.Reader.new(text)
   missing = required_columns.filter(name => not rows.names.has(name))
-  lines = missing.map(name => BadLine { line: rows.line, problem: :missing_column(name) })
-  if not lines.is_empty() { fail Rejected { lines } }
+  repeated = (required_columns + optional_columns).filter(
+    name => rows.names.count(other => other == name) > 1
+  )
+  problems = missing.map(name => Problem.missing_column(name))
+    + repeated.map(name => Problem.repeated_column(name))
+  if not problems.is_empty() {
+    fail Rejected { lines: problems.map(problem => BadLine { line: rows.line(), problem }) }
+  }
+
   rows
 }
 
-fn add_row(edit tracking: Tracking, row: csv.Reader, names: TeamNames) {
+fn add_row(edit tracking: Tracking, row: sheet.Reader, names: TeamNames) {
   claim if text_in(row, "team").is_empty() { fails }
-  claim succeeds
-    == (is_complete(row, names)
-      and has_clear_attack(row, names)
-      and frame_in(row) is some(number)
-      and not (old tracking).has(number, text_in(row, "id"))
-      and not differ((old tracking).attacking(number), team_in(row, "attacking", names))
-      and not differ((old tracking).home_direction(number), direction_in(row)))
+  claim succeeds == fits(old tracking, row, names)
 
   claim every number: FrameNumber, id: Text {
     tracking.has(number, id)
@@ -156,7 +151,7 @@ fn add_row(edit tracking: Tracking, row: csv.Reader, names: TeamNames) {
   id = cell(row, "id")
 
   // The id comes first, so that a repeat is found even if the rest of this row is bad.
-  tracking.add_id(number, id, row.line)
+  tracking.add_id(number, id, row.line())
 
   player = Player {
     team: names.team_of(id, cell(row, "team")),
@@ -170,7 +165,7 @@ fn add_row(edit tracking: Tracking, row: csv.Reader, names: TeamNames) {
   tracking.set_attack(number, attacking(row, names), home_direction(row))
 }
 
-fn cell(row: csv.Reader, column: Str) -> Str {
+fn cell(row: sheet.Reader, column: Str) -> Str {
   from row
 
   (row.get(column) else panic("the header has every required column")).trim()
@@ -181,25 +176,25 @@ fn frame_number(text: Str) -> FrameNumber {
   FrameNumber.of(number) else fail Problem.bad_frame_number(text)
 }
 
-fn component(row: csv.Reader, column: Str) -> Component {
+fn component(row: sheet.Reader, column: Str) -> Component {
   text = cell(row, column)
   number = text.to_float() else fail Problem.bad_component(column, text)
   Component.of(number) else fail Problem.bad_component(column, text)
 }
 
 // Returns none if the cell is blank, or there's no such column.
-fn optional_cell(row: csv.Reader, column: Str) -> Str? {
+fn optional_cell(row: sheet.Reader, column: Str) -> Str? {
   from row
 
   text = (try row.get(column)).trim()
   if text.is_empty() { none } else { text }
 }
 
-fn attacking(row: csv.Reader, names: TeamNames) -> Team? {
+fn attacking(row: sheet.Reader, names: TeamNames) -> Team? {
   names.find(try optional_cell(row, "attacking"))
 }
 
-fn home_direction(row: csv.Reader) -> Direction? {
+fn home_direction(row: sheet.Reader) -> Direction? {
   text = try optional_cell(row, "home_direction")
   direction = Direction.from_name(text.lower_ascii()) else fail Problem.bad_direction(text)
   direction

@@ -222,5 +222,5 @@ test "no other column changes what's read, wherever it is and whatever it holds"
 test "a column that's used can't be given twice" {
   name = full_row[each(0..full_row.size)].0
   text = full_row.map(column => column.0).join(",") + ", {name.upper_ascii()}"
-  expect read(text, TeamNames {}) fails Rejected { lines: [BadLine { line: 1, .. }] }
+  expect complaints(text) == ["line 1: there's more than one column called '{name}'"]
 }

@@ -3,25 +3,25 @@ part of tracking_csv
 
 // Each row of a file, as the reader that has just read it. There are none if the header is refused,
 // and none after broken CSV.
-spec fn rows_in(text: Str) -> [csv.Reader] {
+spec fn rows_in(text: Str) -> [sheet.Reader] {
   if at_header(text) is some(header) { rows_after(header) } else { [] }
 }
 
-spec fn rows_after(reader: csv.Reader) -> [csv.Reader] {
-  decreases reader.remaining().size
+spec fn rows_after(reader: sheet.Reader) -> [sheet.Reader] {
+  decreases reader.unread()
 
   row = at_next_row(reader) else return []
   [row] + rows_after(row)
 }
 
 // These step the same CSV reader that `read` does, so the claims rely on it, and on `rows_of`.
-fn at_header(text: Str) -> csv.Reader? {
+fn at_header(text: Str) -> sheet.Reader? {
   from text
 
   rows_of(text) catch _ { return none }
 }
 
-fn at_next_row(reader: csv.Reader) -> csv.Reader? {
+fn at_next_row(reader: sheet.Reader) -> sheet.Reader? {
   from reader
 
   var moved = copy reader
@@ -29,24 +29,24 @@ fn at_next_row(reader: csv.Reader) -> csv.Reader? {
   if has_row { moved } else { none }
 }
 
-spec fn text_in(row: csv.Reader, column: Str) -> Str { (row.get(column) else "").trim() }
+spec fn text_in(row: sheet.Reader, column: Str) -> Str { (row.get(column) else "").trim() }
 
-spec fn frame_in(row: csv.Reader) -> FrameNumber? {
+spec fn frame_in(row: sheet.Reader) -> FrameNumber? {
   FrameNumber.of(try text_in(row, "frame").to_int())
 }
 
-spec fn team_in(row: csv.Reader, column: Str, names: TeamNames) -> Team? {
+spec fn team_in(row: sheet.Reader, column: Str, names: TeamNames) -> Team? {
   name = text_in(row, column)
   if name.is_empty() { return none }
   if name.equals_no_case_ascii(names.home) { return :home }
   if name.equals_no_case_ascii(names.away) { :away } else { none }
 }
 
-spec fn component_in(row: csv.Reader, column: Str) -> Component? {
+spec fn component_in(row: sheet.Reader, column: Str) -> Component? {
   Component.of(try text_in(row, column).to_float())
 }
 
-spec fn player_in(row: csv.Reader, names: TeamNames) -> Player? {
+spec fn player_in(row: sheet.Reader, names: TeamNames) -> Player? {
   Player {
     team: try team_in(row, "team", names),
     x: try component_in(row, "x"),
@@ -57,43 +57,43 @@ spec fn player_in(row: csv.Reader, names: TeamNames) -> Player? {
 }
 
 // Whether a row has a frame, an id, a team, a position and a velocity.
-spec fn is_complete(row: csv.Reader, names: TeamNames) -> Bool {
+spec fn is_complete(row: sheet.Reader, names: TeamNames) -> Bool {
   frame_in(row) is not none
     and not text_in(row, "id").is_empty()
     and player_in(row, names) is not none
 }
 
-spec fn has_id(row: csv.Reader, number: FrameNumber, id: Str) -> Bool {
+spec fn has_id(row: sheet.Reader, number: FrameNumber, id: Str) -> Bool {
   frame_in(row) == number and text_in(row, "id") == id
 }
 
-spec fn is_same_player(first: csv.Reader, second: csv.Reader) -> Bool {
+spec fn is_same_player(first: sheet.Reader, second: sheet.Reader) -> Bool {
   frame_in(first) == frame_in(second) and text_in(first, "id") == text_in(second, "id")
 }
 
 // Whether a row above this one has its frame and id, however bad the rest of either row is.
-spec fn is_repeat(rows: [csv.Reader], at: Int) -> Bool {
+spec fn is_repeat(rows: [sheet.Reader], at: Int) -> Bool {
   0 <= at < rows.size and any above in 0..at { is_same_player(rows[above], rows[at]) }
 }
 
 // Whether a row's line is among the bad ones.
-spec fn lists(bad_lines: [BadLine], row: csv.Reader) -> Bool {
-  any bad in bad_lines { bad.line == row.line }
+spec fn lists(bad_lines: [BadLine], row: sheet.Reader) -> Bool {
+  any bad in bad_lines { bad.line == row.line() }
 }
 
 // The players of a frame's rows, in the file's order.
-spec fn players_in(rows: [csv.Reader], number: FrameNumber, names: TeamNames) -> [Player] {
+spec fn players_in(rows: [sheet.Reader], number: FrameNumber, names: TeamNames) -> [Player] {
   rows.flat_map(row => {
     if frame_in(row) == number and player_in(row, names) is some(player) { [player] } else { [] }
   })
 }
 
-spec fn direction_in(row: csv.Reader) -> Direction? {
+spec fn direction_in(row: sheet.Reader) -> Direction? {
   Direction.from_name(text_in(row, "home_direction").lower_ascii())
 }
 
 spec fn says_attacking(
-  rows: [csv.Reader],
+  rows: [sheet.Reader],
   number: FrameNumber,
   team: Team,
   names: TeamNames,
@@ -103,12 +103,18 @@ spec fn says_attacking(
   }
 }
 
-spec fn says_direction(rows: [csv.Reader], number: FrameNumber, direction: Direction) -> Bool {
+spec fn says_direction(rows: [sheet.Reader], number: FrameNumber, direction: Direction) -> Bool {
   any row in rows { frame_in(row) == number and direction_in(row) == direction }
 }
 
-// These two say that what's been gathered so far is just what the rows say.
-spec fn has_players_of(tracking: Tracking, rows: [csv.Reader], names: TeamNames) -> Bool {
+// These three say that what's been gathered so far is just what the rows say.
+spec fn has_ids_of(tracking: Tracking, rows: [sheet.Reader]) -> Bool {
+  every number: FrameNumber, id: Text {
+    tracking.has(number, id) == (not id.is_empty() and any row in rows { has_id(row, number, id) })
+  }
+}
+
+spec fn has_players_of(tracking: Tracking, rows: [sheet.Reader], names: TeamNames) -> Bool {
   (every number: FrameNumber {
     identical(tracking.lineup(number), players_in(rows, number, names))
   })
@@ -117,7 +123,7 @@ spec fn has_players_of(tracking: Tracking, rows: [csv.Reader], names: TeamNames)
     }
 }
 
-spec fn has_attacks_of(tracking: Tracking, rows: [csv.Reader], names: TeamNames) -> Bool {
+spec fn has_attacks_of(tracking: Tracking, rows: [sheet.Reader], names: TeamNames) -> Bool {
   (every number: FrameNumber, team: Team {
     (tracking.attacking(number) == team) == says_attacking(rows, number, team, names)
   })
@@ -129,36 +135,55 @@ spec fn has_attacks_of(tracking: Tracking, rows: [csv.Reader], names: TeamNames)
 // Whether the header is accepted, and the CSV is unbroken to its end.
 spec fn is_table(text: Str) -> Bool { at_header(text) is some(header) and is_unbroken(header) }
 
-spec fn is_unbroken(reader: csv.Reader) -> Bool {
-  decreases reader.remaining().size
+spec fn is_unbroken(reader: sheet.Reader) -> Bool {
+  decreases reader.unread()
 
   if at_next_row(reader) is some(row) { is_unbroken(row) } else { is_at_end(reader) }
 }
 
-fn is_at_end(reader: csv.Reader) -> Bool {
+fn is_at_end(reader: sheet.Reader) -> Bool {
   var moved = copy reader
   has_row = moved.next() catch _ { return false }
   not has_row
 }
 
 // Whether each of a row's two optional cells is blank or can be understood.
-spec fn has_clear_attack(row: csv.Reader, names: TeamNames) -> Bool {
+spec fn has_clear_attack(row: sheet.Reader, names: TeamNames) -> Bool {
   (text_in(row, "attacking").is_empty() or team_in(row, "attacking", names) is not none)
     and (text_in(row, "home_direction").is_empty() or direction_in(row) is not none)
 }
 
-spec fn contradicts(first: csv.Reader, second: csv.Reader, names: TeamNames) -> Bool {
+spec fn contradicts(first: sheet.Reader, second: sheet.Reader, names: TeamNames) -> Bool {
   frame_in(first) == frame_in(second)
     and (differ(team_in(first, "attacking", names), team_in(second, "attacking", names))
       or differ(direction_in(first), direction_in(second)))
 }
 
 // Whether there's nothing wrong with a row, by itself or beside those above it.
-spec fn is_good(rows: [csv.Reader], at: Int, names: TeamNames) -> Bool {
+spec fn is_good(rows: [sheet.Reader], at: Int, names: TeamNames) -> Bool {
   0 <= at < rows.size
     and is_complete(rows[at], names)
     and has_clear_attack(rows[at], names)
     and every above in 0..at {
       not is_same_player(rows[above], rows[at]) and not contradicts(rows[above], rows[at], names)
     }
+}
+
+// Whether there's nothing wrong with a row, by itself or beside what's been gathered.
+spec fn fits(tracking: Tracking, row: sheet.Reader, names: TeamNames) -> Bool {
+  is_complete(row, names)
+    and has_clear_attack(row, names)
+    and frame_in(row) is some(number)
+    and not tracking.has(number, text_in(row, "id"))
+    and not differ(tracking.attacking(number), team_in(row, "attacking", names))
+    and not differ(tracking.home_direction(number), direction_in(row))
+}
+
+// Checking a row against what's been gathered is the same as checking it against the rows above.
+proof fn good_rows_fit(tracking: Tracking, rows: [sheet.Reader], at: Int, names: TeamNames) {
+  require 0 <= at < rows.size, has_ids_of(tracking, rows[..at])
+  claim if is_repeat(rows, at) { not fits(tracking, rows[at], names) }
+  claim if has_attacks_of(tracking, rows[..at], names) {
+    fits(tracking, rows[at], names) == is_good(rows, at, names)
+  }
 }
