@@ -224,3 +224,21 @@ test "a column that's used can't be given twice" {
   text = full_row.map(column => column.0).join(",") + ", {name.upper_ascii()}"
   expect complaints(text) == ["line 1: there's more than one column called '{name}'"]
 }
+
+test "the lines after one with the wrong number of cells are still checked" {
+  rows = """
+    frame,id,x,y,vx,vy,team
+    1,4,0,0,0,0
+    1,9,0,0,0,0,home
+    1,5,0,0,0,0,
+    1,6,0,5,0,0,0,home
+    1,9,0,0,0,0,home
+    """
+
+  expect complaints(rows) == [
+    "line 2: a row has a different number of cells than the header",
+    "line 4: player '5' has no team",
+    "line 5: a row has a different number of cells than the header",
+    "line 6: player '9' appears twice in frame 1, first on line 3",
+  ]
+}
