@@ -242,3 +242,32 @@ test "the lines after one with the wrong number of cells are still checked" {
     "line 6: player '9' appears twice in frame 1, first on line 3",
   ]
 }
+
+// What may follow a row's frame and id.
+table Ending    | cells: Str          | is_good: Bool | fits_header: Bool {
+  good          | ",home,0,0,0,0,,"   | true          | true
+  no_team       | ",,0,0,0,0,,"       | false         | true
+  other_team    | ",ball,0,0,0,0,,"   | false         | true
+  bad_number    | ",home,0,NaN,0,0,," | false         | true
+  bad_attacker  | ",home,0,0,0,0,us," | false         | true
+  bad_direction | ",home,0,0,0,0,,up" | false         | true
+  nothing       | ""                  | false         | false
+  short         | ",home,0,0,0,0,"    | false         | false
+  long          | ",home,0,0,0,0,,,"  | false         | false
+}
+
+test "no bad line hides another, and no good line is listed" (rows: List<(Few, Few, Ending)>) {
+  var text = attack_header, seen = List<(Few, Few)>(), expected = List<Int>()
+  for index, (frame, id, ending) in rows {
+    text.add("{frame},{id}{ending.cells}\n")
+    if not ending.is_good or seen.has((frame, id)) { expected.push(index + 2) }
+    if ending.fits_header { seen.push((frame, id)) }
+  }
+
+  _ = read(text, TeamNames {}) catch rejected {
+    expect rejected.lines.map(bad => bad.line) == expected
+    return
+  }
+
+  expect expected.is_empty()
+}
