@@ -18,7 +18,8 @@
 - A bad line is listed once, for the first fault that's found. It still counts as an appearance of its id, if its frame and id can be read.
 - A line's number counts blank lines, and line breaks inside quotes. A row that spans lines is named by its first.
 - A row for the ball or a referee is rejected, since it's on neither team.
-- A line that isn't valid CSV, or has the wrong number of cells, is the last bad line that's listed.
+- A row with the wrong number of cells is rejected, and none of its cells is read.
+- A misplaced or unclosed quote, or a CR with no LF, is the last fault that's listed. It's named by the line that it's on.
 - A file with no frames is refused.
 - Any of a frame's lines may fill in `attacking` and `home_direction`, but a line that contradicts an earlier one is rejected. Nothing carries over from the frame before.
 - If a frame has only one team's players, that team controls the whole pitch.

@@ -1,5 +1,6 @@
 // Steps through CSV text that has a header, and finds each row's cells by their columns' names.
-// csv.named_reader would refuse a header that repeats a name, even one that nobody asks for.
+// csv.named_reader would refuse a header that repeats a name, even one that nobody asks for, and
+// would stop for good at a row with the wrong number of cells.
 import csv
 
 // The names are in lower case, with no spaces around them.
@@ -19,20 +20,19 @@ pub spec fn Reader.unread(self) -> Int { @rows.remaining().size }
 pub fn Reader.next(edit self) -> Bool {
   claim if succeeds and result { @unread() < (old self).unread() }
 
-  if not @rows.next() { return false }
-  if @rows.row.size != @names.size {
-    fail csv.ParseError { line: @line(), kind: :wrong_cell_count }
-  }
-
-  true
+  @rows.next()
 }
+
+// Whether the row has one cell for each column. If it doesn't, any of them may be out of place.
+pub fn Reader.fits_header(self) -> Bool { @rows.row.size == @names.size }
 
 // The line on which the row starts.
 pub fn Reader.line(self) -> Size { @rows.line }
 
-// The row's cell in the first column of that name, or none if there's no such column.
+// The row's cell in the first column of that name. It's none if there's no such column, or the row
+// doesn't fit the header.
 pub fn Reader.get(self, name: Str) -> Str? {
   from self
 
-  @rows.row.get(try @names.find(name))
+  if @fits_header() { @rows.row[try @names.find(name)] } else { none }
 }

@@ -13,8 +13,8 @@ const optional_columns: List<Text> = ["attacking", "home_direction"]
 
 pub data Rejected { lines: List<BadLine> }
 
-// Returns the frames in order, or fails with all the bad lines. Broken CSV ends the search for
-// them, since it's unclear where the next row begins.
+// Returns the frames in order, or fails with all the bad lines. A broken quote or line ending
+// ends the search for them, since it's unclear where the next row begins.
 pub fn read(text: Str, names: TeamNames) -> List<Frame> {
   spec file = rows_in(text)
 
@@ -147,6 +147,7 @@ fn add_row(edit tracking: Tracking, row: sheet.Reader, names: TeamNames) {
     }
   }
 
+  if not row.fits_header() { fail Problem.bad_csv(:wrong_cell_count) }
   number = frame_number(cell(row, "frame"))
   id = cell(row, "id")
 
@@ -168,7 +169,7 @@ fn add_row(edit tracking: Tracking, row: sheet.Reader, names: TeamNames) {
 fn cell(row: sheet.Reader, column: Str) -> Str {
   from row
 
-  (row.get(column) else panic("the header has every required column")).trim()
+  (row.get(column) else panic("the row fits a header with every required column")).trim()
 }
 
 fn frame_number(text: Str) -> FrameNumber {

@@ -55,13 +55,16 @@ test "missing columns are named" {
     == ["line 1: there's no column called 'team'", "line 1: there's no column called 'vy'"]
 }
 
-test "broken CSV is reported after the bad lines before it" {
-  expect read("{header}1,9,,0,0,0,0\n1,8,0,0,0,0\n", TeamNames {}) fails Rejected {
-    lines: [
-      BadLine { line: 2, problem: :no_team("9") },
-      BadLine { line: 3, problem: :bad_csv(:wrong_cell_count) },
-    ],
-  }
+test "broken CSV is reported after the bad lines before it, and ends the list" {
+  (broken, reason) = each(
+    ("1,8\"", "an unquoted cell contains a quote"),
+    ("1,\"8\"a", "there's text after a cell's closing quote"),
+    ("1,\"8", "a quote isn't closed"),
+    ("1,8\r", "a CR isn't followed by an LF"),
+  )
+
+  expect complaints("{header}1,9,,0,0,0,0\n{broken},home,0,0,0,0\n1,7,,0,0,0,0\n")
+    == ["line 2: player '9' has no team", "line 3: {reason}"]
 }
 
 const attack_header: Text = "frame,id,team,x,y,vx,vy,attacking,home_direction\n"
