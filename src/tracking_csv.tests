@@ -274,3 +274,13 @@ test "no bad line hides another, and no good line is listed" (rows: List<(Few, F
 
   expect expected.is_empty()
 }
+
+test "spaces around a quoted cell are ignored too" {
+  rows = """
+    frame, "id" , team, x, y, vx, vy, name
+    1, "9", "home"\t, 0, 0, 0, 0, "Smith, J"
+    1, 9, home, 0, 0, 0, 0, "Jones, K"\u{20}
+    """
+
+  expect complaints(rows) == ["line 3: player '9' appears twice in frame 1, first on line 2"]
+}
