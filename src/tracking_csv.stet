@@ -16,10 +16,12 @@ pub data Rejected { lines: List<BadLine> }
 // Returns the frames in order, or fails with all the bad lines. A broken quote or line ending
 // ends the search for them, since it's unclear where the next row begins.
 pub fn read(text: Str, names: TeamNames) -> List<Frame> {
-  spec file = rows_in(text)
+  spec file = rows_in(to_strict_csv(text))
 
   // A good file is always accepted.
-  claim if is_table(text) and every at in 0..file.size { is_good(file, at, names) } { succeeds }
+  claim if is_table(to_strict_csv(text)) and every at in 0..file.size { is_good(file, at, names) } {
+    succeeds
+  }
 
   // One row with no team, or one that repeats an id, is enough to refuse the file, and is listed.
   claim every row in file {
@@ -64,9 +66,10 @@ pub fn read(text: Str, names: TeamNames) -> List<Frame> {
     }
   }
 
+  strict = to_strict_csv(text)
   var tracking = Tracking.new(), bad_lines = List<BadLine>()
   {
-    var rows = rows_of(text)
+    var rows = rows_of(strict)
     spec var done = 0
     while rows.next() {
       invariant 0 <= done <= file.size and identical(rows_after(rows), file[done..])
@@ -77,7 +80,7 @@ pub fn read(text: Str, names: TeamNames) -> List<Frame> {
       invariant has_ids_of(tracking, file[..done])
       invariant if bad_lines.is_empty() { has_players_of(tracking, file[..done], names) }
       invariant if bad_lines.is_empty() { has_attacks_of(tracking, file[..done], names) }
-      invariant if is_table(text) { is_unbroken(rows) }
+      invariant if is_table(strict) { is_unbroken(rows) }
       invariant if every at in 0..done { is_good(file, at, names) } { bad_lines.is_empty() }
 
       prove done < file.size and identical(file[done], rows)
@@ -96,6 +99,11 @@ pub fn read(text: Str, names: TeamNames) -> List<Frame> {
   if not bad_lines.is_empty() { fail Rejected { lines: bad_lines } }
   prove has_players_of(tracking, file, names) and has_attacks_of(tracking, file, names)
   tracking.into_frames()
+}
+
+// Drops the spaces around quoted cells, which the reader would refuse. No line's number changes.
+fn to_strict_csv(text: Str) -> Text {
+  csv.repair(text, ',', csv.Leniency { trim_around_quotes: true })
 }
 
 fn rows_of(text: Str) -> sheet.Reader {
