@@ -23,6 +23,16 @@ expect_exit 0 "$PROGRAM" duel.csv pictures --columns 5 --rows 1
 expect_text out '1    40.0%    40.0%      20.0%'
 test "$(head -n 2 pictures/frame-000001.ppm | tr '\n' ' ')" = 'P6 1200 820 '
 
+# A table that can't be written is reported like any other file, on a full disk or a closed pipe.
+# The clip's table is too long for the pipe to hold.
+expect_exit 2 sh -c '"$PROGRAM" duel.csv pictures --size 100 > /dev/full'
+expect_text err 'standard output'
+
+awk 'BEGIN { print "frame,id,team,x,y,vx,vy"; while (n < 5000) print n++ ",9,home,0,0,0,0" }' > clip.csv
+{ expect_exit 2 sh -c '"$PROGRAM" clip.csv clip --size 100 >&3' 3>&1 && touch reported; } | true
+test -e reported
+expect_text err 'standard output'
+
 printf '1,9,away,0,0,0,0\n' >> duel.csv
 expect_exit 1 "$PROGRAM" duel.csv rejected
 expect_text err "line 4: player '9' appears twice"
