@@ -35,7 +35,7 @@ A CSV file, or `-` for standard input, with a row for each player in each frame.
 | `attacking` (optional) | the attacking team, named as in `team`. By default it's `--attacking`, or else home |
 | `home_direction` (optional) | `left` or `right`, the way that home plays. By default it's `--home-direction`, or else right |
 
-If any line is bad, the command lists the bad lines by number, writes nothing and exits with 1. It exits with 2 for a bad option, or a file that can't be read or written.
+If any line is bad, the command lists the bad lines by number, writes nothing and exits with 1. It exits with 2 for a bad option, or a file that can't be read or written. That includes the table, so a closed pipe, as after `| head`, ends the run with a message.
 
 ## What's proved and what's tested
 Proved:

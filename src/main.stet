@@ -35,10 +35,14 @@ spec fn is_sum_of_frames(tally: Tally) -> Bool {
     and tally.contested == Tally.of.calls.sum(call => call.result?.contested else 0)
 }
 
+// Console.print would end the program quietly at a closed pipe, with pictures still to write.
+fn print_line(line: Str) { io.write_stdout("{line}\n") }
+
 fn run(options: Options) {
   // No picture is written, and no row printed, until all of the data has been accepted.
   claim before io.save(_, _, _) { read_frames returned _ }
-  claim before Console.print(_) { read_frames returned _ }
+  claim before io.write_stdout(_) { read_frames returned _ }
+  claim Console.print never called
 
   // Each frame is painted in turn, with its own players and attack, over those players' surface.
   claim before picture.paint(surface, players, attack, _) {
@@ -90,7 +94,7 @@ fn run(options: Options) {
   folder = options.folder.path()
   io.make_folders(folder)
 
-  Console.print(report.header())
+  print_line(report.header())
   var overall = Tally {}
   for done, frame in frames {
     invariant picture.paint.calls.size == done
@@ -106,11 +110,11 @@ fn run(options: Options) {
     io.save("{folder}/frame-{frame.number.zero_pad(6)}.ppm", canvas.to_ppm(), durable: false)
 
     tally = Tally.of(surface, options.threshold)
-    Console.print(report.row("{frame.number}", tally))
+    print_line(report.row("{frame.number}", tally))
     overall = overall.plus(tally)
   }
 
-  Console.print(report.row("all", overall))
+  print_line(report.row("all", overall))
 }
 
 fn complain(message: Str) { Log.line("pitch-control: {system.unquoted_line(message)}") }
