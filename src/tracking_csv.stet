@@ -18,10 +18,9 @@ pub data Rejected { lines: List<BadLine> }
 pub fn read(text: Str, names: TeamNames) -> List<Frame> {
   spec file = rows_in(to_strict_csv(text))
 
-  // A good file is always accepted.
-  claim if is_table(to_strict_csv(text)) and every at in 0..file.size { is_good(file, at, names) } {
-    succeeds
-  }
+  // A good file is always accepted, and no other is.
+  spec is_whole = is_table(to_strict_csv(text))
+  claim succeeds == (is_whole and every at in 0..file.size { is_good(file, at, names) })
 
   // One row with no team, or one that repeats an id, is enough to refuse the file, and is listed.
   claim every row in file {
@@ -80,8 +79,8 @@ pub fn read(text: Str, names: TeamNames) -> List<Frame> {
       invariant has_ids_of(tracking, file[..done])
       invariant if bad_lines.is_empty() { has_players_of(tracking, file[..done], names) }
       invariant if bad_lines.is_empty() { has_attacks_of(tracking, file[..done], names) }
-      invariant if is_table(strict) { is_unbroken(rows) }
-      invariant if every at in 0..done { is_good(file, at, names) } { bad_lines.is_empty() }
+      invariant is_table(strict) == is_unbroken(rows)
+      invariant bad_lines.is_empty() == every at in 0..done { is_good(file, at, names) }
 
       prove done < file.size and identical(file[done], rows)
       proof good_rows_fit(tracking, file, done, names)
