@@ -48,6 +48,7 @@ Proved:
 - One row with no team, or with the frame and id of a row above it, is enough to refuse the file, and its line is in the list of bad lines, unless the header is refused or broken CSV comes first. The command then exits with 1, before any picture or row of the table. Printing the list is only tested.
 - A file whose header is accepted, whose CSV is unbroken and whose rows are all good is read without complaint, and no other file is. Its frames come out once each and in order, with exactly their rows' players, and the attacking team and direction that those rows give.
 - Each frame is painted and counted with its own players, on the pitch and grid that the options give. Its attack is the one that its rows give, or else the options'.
+- A run that gets to its end has saved as many pictures as there are frames, and one that stops at a failure doesn't exit with 0.
 - In every picture, the mapping between the pitch and the pixels puts the attack from left to right, with its left wing at the top. That holds for where things are drawn, down to a centimeter on the pitch, and for the place that a pixel takes its color from. What's painted there is only tested.
 
 The proofs about the file start from the rows that the CSV library reads. Dropping the spaces around quotes, matching the header's names, finding a row's cells by them, and counting the line that a row is on, are only tested.

@@ -90,6 +90,11 @@ fn run(options: Options) {
       and report.row.calls.size == frames.size + 1
   }
 
+  // The command only succeeds if it has saved as many pictures as there are frames.
+  claim if succeeds {
+    last read_frames returned frames and io.save.calls.size == frames.size and io.save never failed
+  }
+
   frames = read_frames(options)
   folder = options.folder.path()
   io.make_folders(folder)
@@ -98,6 +103,7 @@ fn run(options: Options) {
   var overall = Tally {}
   for done, frame in frames {
     invariant picture.paint.calls.size == done
+    invariant io.save.calls.size == done and io.save never failed
     invariant report.row.calls.size == done and is_sum_of_frames(overall)
     invariant overall.home + overall.away + overall.contested == points * done
 
@@ -121,6 +127,7 @@ fn complain(message: Str) { Log.line("pitch-control: {system.unquoted_line(messa
 
 fn main() -> u8 {
   claim if tracking_csv.read failed _ { result == 1 }
+  claim if run failed _ { result != 0 }
 
   options = cli.read<Options>("pitch-control") catch e { return cli.report(e) }
   run(options) catch failure {
