@@ -2,6 +2,9 @@
 
 ## Open questions
 - **Does a rejected line stop the run?** The spec says that a repeated id, or a player with no team, "is rejected along with its line". Here every such line is named by its number, and the whole file is refused. Leaving the line out and carrying on would give the missing player's space to the other team, in a picture that looks right.
+- **Should players far off the pitch be refused?** The spec doesn't say where positions are measured from. Here it's the center spot, and a player may be anywhere. So data that's measured from a corner, or in centimeters, gives wrong shares with no warning. The alternative is to reject a player who's more than some meters outside the lines.
+- **Should a frame have to say who attacks, if others in the file do?** Here a frame that doesn't say takes the options' attack. So a file that only gives `home_direction` on the first frame of each half has the rest of one half drawn the wrong way round. The alternatives are to carry it over, or to reject the frame.
+- **Should a folder that has pictures in it be refused?** Here an earlier, longer run's pictures stay among the new ones, and any file with a picture's name is replaced, even the tracking file. The alternative is to insist on an empty folder.
 
 ## Rules that must always hold
 1. At every grid point, the two teams' probabilities sum to one.
@@ -13,7 +16,8 @@
 
 ## Other rules
 - Rows may come in any order, and frames are printed in order of their numbers. Other columns are ignored, even if they share a name, but a column that's used can't be given twice.
-- Spaces around a cell are ignored. So is the case of ASCII letters in column names, team names and directions, but not in ids.
+- The file has to be UTF-8, even in the columns that are ignored. One that isn't is refused without a line number.
+- ASCII spaces and tabs around a cell are ignored, even a quoted one. So is the case of ASCII letters in column names, team names and directions, but not in ids.
 - An id is unique across both teams, so two players can't both be `9`.
 - A bad line is listed once, for the first fault that's found. It still counts as an appearance of its id, if its frame and id can be read.
 - A line's number counts blank lines, and line breaks inside quotes. A row that spans lines is named by its first.
@@ -21,12 +25,13 @@
 - A row with the wrong number of cells is rejected, and none of its cells is read.
 - A misplaced or unclosed quote, or a CR with no LF, is the last fault that's listed. It's named by the line that it's on.
 - A file with no frames is refused.
-- Any of a frame's lines may fill in `attacking` and `home_direction`, but a line that contradicts an earlier one is rejected. Nothing carries over from the frame before.
+- Any of a frame's lines may fill in `attacking` and `home_direction`, but a line that contradicts an earlier one is rejected. A rejected line says nothing about the attack. Nothing carries over from the frame before.
 - If a frame has only one team's players, that team controls the whole pitch.
 - Players may be off the pitch, and still count even if they're outside the picture. A velocity may be above the top speed.
 - Probabilities are rounded to millionths before they're compared with the threshold, which is at least 0.5 and less than 1.
 - The teams' shares are rounded to a tenth of a percent, and the contested share is what's left of 100%. The `all` row counts every cell of every frame.
 - The flip is a half turn and not a mirror image, so a left winger stays on the attack's left.
+- A player's disc covers the arrow of one who's barely moving: under about 1 meter a second, on a full-size pitch.
 - Colors are interpolated between grid points. On a pitch under 90 by 45 meters, the markings shrink to fit.
 - A picture replaces any file of the same name. Other files in the folder stay, including an earlier run's pictures.
 - To keep the arithmetic sound, numbers have wide ranges: positions and velocities within a million of 0, sides from 1 to 1,000 meters, up to 10,000 columns and rows, a reaction time up to 1,000 seconds, a top speed from 0.001 to 1,000, and pictures from 100 to 10,000 pixels.
