@@ -19,7 +19,7 @@
 - The file has to be UTF-8, even in the columns that are ignored. One that isn't is refused without a line number.
 - ASCII spaces and tabs around a cell are ignored, even a quoted one. So is the case of ASCII letters in column names, team names and directions, but not in ids.
 - An id is unique across both teams, so two players can't both be `9`.
-- A bad line is listed once, for the first fault that's found. It still counts as an appearance of its id, if its frame and id can be read.
+- A bad row is listed once, for the first fault that's found. It still counts as an appearance of its id, if its frame and id can be read.
 - A line's number counts blank lines, and line breaks inside quotes. A row that spans lines is named by its first.
 - A row for the ball or a referee is rejected, since it's on neither team.
 - A row with the wrong number of cells is rejected, and none of its cells is read.
