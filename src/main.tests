@@ -307,3 +307,33 @@ test "the command gives what its parts give, whatever the options" (
 fn plain_row(label: Str, home: Size, away: Size, points: Size) -> Text {
   report.row(label, Tally { home, away, contested: points - home - away })
 }
+
+const header: Text = "frame,id,team,x,y,vx,vy\n"
+
+// The README's example, with each position multiplied by `scale` and then moved.
+fn remeasured(scale: F64, right: F64, up: F64) -> Text {
+  var text = header
+  for line in counterattack.utf8_lossy().lines()[1..] {
+    var cells = line.split(',').map(cell => "{cell}")
+    cells[3] = "{(cells[3].to_float() else panic("x is a number")) * scale + right}"
+    cells[4] = "{(cells[4].to_float() else panic("y is a number")) * scale + up}"
+    text.add(cells.join(",") + "\n")
+  }
+
+  text
+}
+
+test "data that's measured from a corner, or in centimeters, is refused" with scenarios {
+  input = each(
+    remeasured(1.0, 52.5, 34.0),
+    remeasured(100.0, 0.0, 0.0),
+    "{header}0,9,home,68.5,36,6,-2\n0,21,away,99.5,34,-0.5,0\n",
+  )
+
+  with_tool(() => {
+    result = run_command("- out --size 100", input: input)
+    expect result.exit_code == 1 and result.stdout == ""
+    expect result.stderr.contains("off the pitch")
+    expect read_file_bytes("out/frame-000000.ppm") is none
+  })
+}
