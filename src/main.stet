@@ -28,6 +28,16 @@ fn read_frames(options: Options) -> List<Frame> {
   frames
 }
 
+// Whether every player is on the pitch or its run-off, to within a nanometer.
+spec fn are_near(frames: [Frame], options: Options) -> Bool {
+  every frame in frames {
+    every player in frame.players {
+      player.x.abs() <= options.length / 2.0 + options.run_off + 1e-9
+        and player.y.abs() <= options.width / 2.0 + options.run_off + 1e-9
+    }
+  }
+}
+
 // Whether each count is the sum of those of the frames that have been counted so far.
 spec fn is_sum_of_frames(tally: Tally) -> Bool {
   tally.home == Tally.of.calls.sum(call => call.result?.home else 0)
@@ -55,6 +65,15 @@ fn run(options: Options) {
       and last Model.surface(_, modeled, _) returned made
       and identical(modeled, players)
       and identical(made, surface)
+  }
+
+  // No picture or row of the table comes from a file with a player beyond the run-off.
+  claim before io.save(_, _, _) {
+    last read_frames returned frames and are_near(frames, options)
+  }
+
+  claim before io.write_stdout(_) {
+    last read_frames returned frames and are_near(frames, options)
   }
 
   claim before Model.surface(_, _, grid) {

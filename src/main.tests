@@ -157,6 +157,9 @@ test "a setting that's out of range is refused" with scenarios {
     ("--threshold", "1"),
     ("--columns", "0"),
     ("--width", "0"),
+    ("--run-off", "-0.01"),
+    ("--run-off", "1000001"),
+    ("--run-off", "nan"),
     ("--home", "Away"),
     ("--home", "''"),
     ("--reaction-time", "1000.1"),
@@ -335,5 +338,56 @@ test "data that's measured from a corner, or in centimeters, is refused" with sc
     expect result.exit_code == 1 and result.stdout == ""
     expect result.stderr.contains("off the pitch")
     expect read_file_bytes("out/frame-000000.ppm") is none
+  })
+}
+
+// These are in whole centimeters, so that the test's own arithmetic is exact.
+type HalfSide = Int where 50 <= it <= 50_000
+type Margin = Int where 0 <= it <= 100_000_000
+
+// Where a player stands along one axis.
+type Stand = middle | on_line | just_inside | at_limit | just_beyond | far_beyond
+data Place { x: Stand, y: Stand, is_left: Bool, is_below: Bool, pace: Pace }
+type Places = List<Place> where 1 <= it.size <= 4
+
+fn Stand.distance(self, half_side: HalfSide, run_off: Margin) -> Int {
+  match self {
+    :middle => 0
+    :on_line => half_side
+    :just_inside => half_side + run_off - 1
+    :at_limit => half_side + run_off
+    :just_beyond => half_side + run_off + 1
+    :far_beyond => 100 * (half_side + run_off)
+  }
+}
+
+fn meters(centimeters: Int, is_negative: Bool = false) -> Text {
+  "{if is_negative { "-" } else { "" }}{centimeters / 100}.{(centimeters % 100).zero_pad(2)}"
+}
+
+test "just the players beyond the run-off are rejected, on any pitch" (
+  half_length: HalfSide,
+  half_width: HalfSide,
+  run_off: Margin,
+  places: Places,
+) with scenarios {
+  arguments = "- out --size 100 --columns 1 --rows 1 --run-off {meters(run_off)}"
+    + " --length {meters(2 * half_length)} --width {meters(2 * half_width)}"
+  var input = header, expected = List<Text>()
+  for id, place in places {
+    x = meters(place.x.distance(half_length, run_off), place.is_left)
+    y = meters(place.y.distance(half_width, run_off), place.is_below)
+    input.add("0,{id},home,{x},{y},{place.pace},{place.pace}\n")
+    if [place.x, place.y].any(stand => stand is :just_beyond | :far_beyond) {
+      expected.push("pitch-control: line {id + 2}: player '{id}' is off the pitch")
+    }
+  }
+
+  with_tool(() => {
+    result = run_command(arguments, input: input)
+    expect result.stderr.lines().map(line => "{line.cut_text(" at (").0}") == expected
+    expect result.exit_code == if expected.is_empty() { 0 } else { 1 }
+    expect (result.stdout != "") == expected.is_empty()
+    expect (read_file_bytes("out/frame-000000.ppm") is not none) == expected.is_empty()
   })
 }

@@ -7,7 +7,7 @@ import ./picture { Style }
 import ./players { Team }
 import ./view { PictureSize }
 import ./control { Model, ReactionTime, Sharpness, Speed }
-import ./pitch { CellCount, Grid, Pitch, Side }
+import ./pitch { CellCount, Grid, Pitch, RunOff, Side }
 import ./shares { Threshold }
 import ./tracking { TeamNames }
 
@@ -24,6 +24,7 @@ pub data Options {
   threshold: Threshold = 0.6,  // a team controls a cell if its probability is above this
   length: Side = 105.0,  // the pitch's length
   width: Side = 68.0,  // the pitch's width
+  run_off: RunOff = 10.0,  // a player who's farther than this beyond the lines is rejected
   columns: CellCount = 105,  // cells along the length
   rows: CellCount = 68,  // cells across the width
   home: TeamName = "home",  // what the file calls the home team
@@ -43,6 +44,7 @@ pub Options is cli.Cli {
   threshold as "--threshold PROBABILITY"
   length as "--length METERS"
   width as "--width METERS"
+  run_off as "--run-off METERS"
   home as "--home NAME"
   away as "--away NAME"
   attacking as "--attacking SIDE"

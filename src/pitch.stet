@@ -8,6 +8,9 @@ pub type Vector = vectors.Vec2<F64>
 pub type Side = F64 where 1.0 <= it <= 1000.0, "has to be from 1 to 1000 meters"
 pub type CellCount = Int where 1 <= it <= 10_000, "has to be from 1 to 10000"
 
+// How far beyond a goal line or a touchline a player may stand.
+pub type RunOff = F64 where 0.0 <= it <= 1e6, "has to be from 0 to 1000000 meters"
+
 pub data Pitch { length: Side, width: Side }
 
 // Column 0 has the lowest x, and row 0 has the lowest y.
