@@ -2,7 +2,6 @@
 
 ## Open questions
 - **Does a rejected line stop the run?** The spec says that a repeated id, or a player with no team, "is rejected along with its line". Here every such line is named by its number, and the whole file is refused. Leaving the line out and carrying on would give the missing player's space to the other team, in a picture that looks right.
-- **Should players far off the pitch be refused?** The spec doesn't say where positions are measured from. Here it's the center spot, and a player may be anywhere. So data that's measured from a corner, or in centimeters, gives wrong shares with no warning. The alternative is to reject a player who's more than some meters outside the lines.
 - **Should a frame have to say who attacks, if others in the file do?** Here a frame that doesn't say takes the options' attack. So a file that only gives `home_direction` on the first frame of each half has the rest of one half drawn the wrong way round. The alternatives are to carry it over, or to reject the frame.
 - **Should a folder that has pictures in it be refused?** Here an earlier, longer run's pictures stay among the new ones, and any file with a picture's name is replaced, even the tracking file. The alternative is to insist on an empty folder.
 
@@ -13,6 +12,7 @@
 4. The cells that each team controls and the contested cells add up to the number of points, in each frame and over all of them.
 5. A player id that appears twice in a frame is rejected along with its line, and so is a player with no team.
 6. In every picture, the attacking team plays from left to right.
+7. A file with a player beyond the run-off never gives a table or a picture, and nobody within it is rejected for where they stand.
 
 ## Other rules
 - Rows may come in any order, and frames are printed in order of their numbers. Other columns are ignored, even if they share a name, but a column that's used can't be given twice.
@@ -27,11 +27,12 @@
 - A file with no frames is refused.
 - Any of a frame's lines may fill in `attacking` and `home_direction`, but a line that contradicts an earlier one is rejected. A rejected line says nothing about the attack. Nothing carries over from the frame before.
 - If a frame has only one team's players, that team controls the whole pitch.
-- Players may be off the pitch, and still count even if they're outside the picture. A velocity may be above the top speed.
+- Players in the run-off count, even if they're outside the picture. A velocity may be above the top speed.
+- The run-off's limit is rounded to a nanometer where that widens it, so that with `--length 90.1 --run-off 0.3`, an x of 45.35 is exactly at it.
 - Probabilities are rounded to millionths before they're compared with the threshold, which is at least 0.5 and less than 1.
 - The teams' shares are rounded to a tenth of a percent, and the contested share is what's left of 100%. The `all` row counts every cell of every frame.
 - The flip is a half turn and not a mirror image, so a left winger stays on the attack's left.
 - A player's disc covers the arrow of one who's barely moving: under about 1 meter a second, on a full-size pitch.
 - Colors are interpolated between grid points. On a pitch under 90 by 45 meters, the markings shrink to fit.
 - A picture replaces any file of the same name. Other files in the folder stay, including an earlier run's pictures.
-- To keep the arithmetic sound, numbers have wide ranges: positions and velocities within a million of 0, sides from 1 to 1,000 meters, up to 10,000 columns and rows, a reaction time up to 1,000 seconds, a top speed from 0.001 to 1,000, and pictures from 100 to 10,000 pixels.
+- To keep the arithmetic sound, numbers have wide ranges: velocities within a million of 0, sides from 1 to 1,000 meters, up to 10,000 columns and rows, a reaction time up to 1,000 seconds, a top speed from 0.001 to 1,000, and pictures from 100 to 10,000 pixels.

@@ -21,9 +21,16 @@ fn read_frames(options: Options) -> List<Frame> {
     last tracking_csv.read returned frames and identical(result, frames)
   }
 
+  // The file is judged by the pitch and the run-off that the options give.
+  claim before tracking_csv.read(_, _, ground) {
+    ground.pitch.length == options.length
+      and ground.pitch.width == options.width
+      and ground.run_off == options.run_off
+  }
+
   input = io.reader_or_stdin(options.tracking.path()).read_all()
   text = input.utf8() else fail Unusable.not_utf8
-  frames = tracking_csv.read(text, options.team_names())
+  frames = tracking_csv.read(text, options.team_names(), options.ground())
   if frames.is_empty() { fail Unusable.no_frames }
   frames
 }

@@ -186,7 +186,7 @@ test "a setting at either end of its range is accepted" with scenarios {
   )
 
   with_tool(() => {
-    result = run_command("duel.csv out --columns 5 --rows 1 --size 100 {flags}")
+    result = run_command("duel.csv out --columns 5 --rows 1 --size 100 --run-off 1000000 {flags}")
     expect result.exit_code == 0 and result.stderr == ""
   })
 }
@@ -269,7 +269,7 @@ test "the command gives what its parts give, whatever the options" (
   arguments = "- out --reaction-time 0.4 --top-speed 7 --sharpness 1.5 --threshold 0.8 --length 80"
     + " --width 50 --columns {columns} --rows {cells_across} --size 110 --home Leeds --away Hull"
     + " --attacking {team.name} --home-direction {home_direction.name}"
-    + " --home-color #ffcc00 --away-color #008040"
+    + " --home-color #ffcc00 --away-color #008040 --run-off 15"
   model = Model { reaction_time: 0.4, top_speed: 7.0, sharpness: 1.5 }
   grid = Grid { pitch: Pitch { length: 80.0, width: 50.0 }, columns, rows: cells_across }
   style = Style { size: 110, home_color: srgb(0xffcc00), away_color: srgb(0x008040) }
@@ -338,6 +338,43 @@ test "data that's measured from a corner, or in centimeters, is refused" with sc
     expect result.exit_code == 1 and result.stdout == ""
     expect result.stderr.contains("off the pitch")
     expect read_file_bytes("out/frame-000000.ppm") is none
+  })
+}
+
+test "a player beyond the run-off of the options' pitch is a bad line" with scenarios {
+  (flags, rows, start) = each(
+    (
+      "",
+      "0,9,home,16,2,6,-2\n0,21,away,47,0,0,0\n1,9,home,16,2,6,-2\n1,21,away,47,-44.01,0,0",
+      "line 5: player '21' is off the pitch at (47, -44.01)",
+    ),
+    (
+      "--length 40 --width 20",
+      "0,9,home,5,2,1,0\n0,21,away,-30.5,0,0,0",
+      "line 3: player '21' is off the pitch at (-30.5, 0)",
+    ),
+  )
+
+  with_tool(() => {
+    expect run_command("- out {flags}", input: header + rows) == CommandResult {
+      exit_code: 1,
+      stderr: "pitch-control: {start}: positions are meters from the center spot,"
+        + " and --run-off says how far beyond the lines they may be\n",
+    }
+  })
+}
+
+test "a player within the run-off counts, wherever their velocity leads" with scenarios {
+  (flags, rows, cells) = each(
+    ("", "0,9,home,-62.5,44,-7,3\n0,21,away,62.5,-44,0,0\n0,4,away,0,5,1,0", "474 6640 26"),
+    ("--run-off 47", "0,9,home,16,2,6,-2\n0,21,away,99.5,34,-0.5,0", "7140 0 0"),
+    ("--run-off 0", "0,9,home,52.5,-34,8,-8\n0,21,away,20,0,0,0", "372 6747 21"),
+    ("--run-off 0.3 --length 90.1", "0,9,home,45.35,0,0,0", "7140 0 0"),
+    ("--run-off 1000000", "0,9,home,1000052.5,-1000034,0,0", "7140 0 0"),
+  )
+
+  with_tool(() => {
+    expect overall_cells("- out --size 100 {flags}", header + rows) == cells
   })
 }
 

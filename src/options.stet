@@ -7,7 +7,7 @@ import ./picture { Style }
 import ./players { Team }
 import ./view { PictureSize }
 import ./control { Model, ReactionTime, Sharpness, Speed }
-import ./pitch { CellCount, Grid, Pitch, RunOff, Side }
+import ./pitch { CellCount, Grid, Ground, Pitch, RunOff, Side }
 import ./shares { Threshold }
 import ./tracking { TeamNames }
 
@@ -15,6 +15,7 @@ type TeamName = Text where not it.is_empty(), "can't be empty"
 type TeamColor = Color where it.alpha() == 255, "can't be transparent"
 
 // Shows which team would win a loose ball at each point of a football pitch.
+// Positions are meters from the center spot. A file with a player beyond the run-off is refused.
 pub data Options {
   tracking: cli.FileOrDash,  // a CSV file with the columns frame, id, team, x, y, vx and vy
   folder: cli.File,  // where to write a PPM picture of each frame
@@ -24,7 +25,7 @@ pub data Options {
   threshold: Threshold = 0.6,  // a team controls a cell if its probability is above this
   length: Side = 105.0,  // the pitch's length
   width: Side = 68.0,  // the pitch's width
-  run_off: RunOff = 10.0,  // a player who's farther than this beyond the lines is rejected
+  run_off: RunOff = 10.0,  // how far beyond the lines a player may stand, up to 1000000
   columns: CellCount = 105,  // cells along the length
   rows: CellCount = 68,  // cells across the width
   home: TeamName = "home",  // what the file calls the home team
@@ -58,9 +59,11 @@ pub fn Options.model(self) -> Model {
   Model { reaction_time: @reaction_time, top_speed: @top_speed, sharpness: @sharpness }
 }
 
-pub fn Options.grid(self) -> Grid {
-  Grid { pitch: Pitch { length: @length, width: @width }, columns: @columns, rows: @rows }
-}
+fn Options.pitch(self) -> Pitch { Pitch { length: @length, width: @width } }
+
+pub fn Options.grid(self) -> Grid { Grid { pitch: @pitch(), columns: @columns, rows: @rows } }
+
+pub fn Options.ground(self) -> Ground { Ground { pitch: @pitch(), run_off: @run_off } }
 
 pub fn Options.team_names(self) -> TeamNames { TeamNames { home: @home, away: @away } }
 

@@ -13,11 +13,36 @@ pub type RunOff = F64 where 0.0 <= it <= 1e6, "has to be from 0 to 1000000 meter
 
 pub data Pitch { length: Side, width: Side }
 
+// Where players may stand.
+pub data Ground { pitch: Pitch, run_off: RunOff }
+
 // Column 0 has the lowest x, and row 0 has the lowest y.
 pub data Grid { pitch: Pitch, columns: CellCount, rows: CellCount }
 
 pub fn Pitch.contains(self, place: Vector) -> Bool {
   place.x.abs() <= @length / 2.0 and place.y.abs() <= @width / 2.0
+}
+
+pub fn Ground.contains(self, place: Vector) -> Bool {
+  spec x_limit = @pitch.length / 2.0 + @run_off
+  spec y_limit = @pitch.width / 2.0 + @run_off
+  claim if place.x.abs() <= x_limit and place.y.abs() <= y_limit { result }
+  claim if result {
+    place.x.abs() <= x_limit + 1e-9 and place.y.abs() <= y_limit + 1e-9
+  }
+
+  place.x.abs() <= reach(@pitch.length, @run_off) and place.y.abs() <= reach(@pitch.width, @run_off)
+}
+
+// How far the run-off ends from the middle of a side. In floats, 90.1 / 2 + 0.3 is just under
+// 45.35, which would reject a player who's exactly at the limit. Rounding to nanometers mends that.
+fn reach(side: Side, run_off: RunOff) -> F64 {
+  claim side / 2.0 + run_off <= result <= side / 2.0 + run_off + 1e-9
+  claim result <= 1_000_500.0
+
+  sum = side / 2.0 + run_off
+  prove 0.5 <= sum <= 1_000_500.0
+  max(sum, (sum * 1e9).round() / 1e9)
 }
 
 // Whether `at` is halfway between the two edges of a cell, to within a nanometer.

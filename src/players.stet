@@ -3,11 +3,13 @@ import ./pitch { Vector }
 
 pub type Team = home | away
 
-// A position in meters or a velocity in meters a second, along one axis. Players may be off the
-// pitch. The range only keeps arrival times far from overflow.
+// A position in meters along one axis. The range is that of the largest pitch and run-off.
+pub type Coordinate = F64 where -1_000_500.0 <= it <= 1_000_500.0
+
+// A velocity in meters a second along one axis. The range only keeps arrival times from overflow.
 pub type Component = F64 where -1e6 <= it <= 1e6
 
-pub data Player { team: Team, x: Component, y: Component, vx: Component, vy: Component }
+pub data Player { team: Team, x: Coordinate, y: Coordinate, vx: Component, vy: Component }
 
 // Where the player will be if they keep their velocity.
 pub fn Player.position_after(self, seconds: F64) -> Vector {

@@ -7,6 +7,7 @@ pub type Problem =
   | repeated_column(name: Text)
   | bad_frame_number(cell: Text)
   | bad_component(column: Text, cell: Text)
+  | off_pitch(id: Text, x: Text, y: Text)
   | no_id
   | no_team(id: Text)
   | unknown_team(name: Text, home: Text, away: Text)
@@ -24,6 +25,9 @@ pub fn BadLine.message(self) -> Text {
     :bad_frame_number(cell) => "frame has to be a whole number, 0 or more, but it's '{cell}'"
     :bad_component(column, cell) =>
       "{column} has to be a number from -1000000 to 1000000, but it's '{cell}'"
+    :off_pitch(id, x, y) =>
+      "player '{id}' is off the pitch at ({x}, {y}): positions are meters from the center spot,"
+        + " and --run-off says how far beyond the lines they may be"
     :no_id => "the player has no id"
     :no_team(id) => "player '{id}' has no team"
     :unknown_team(name, home, away) =>

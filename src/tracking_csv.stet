@@ -3,7 +3,8 @@ part tracking_rows
 
 import csv
 import ./attack { Direction }
-import ./players { Component, Player, Team }
+import ./pitch { Ground, Vector }
+import ./players { Component, Coordinate, Player, Team }
 import ./problems { BadLine, Problem }
 import ./sheet
 import ./tracking { Frame, FrameNumber, TeamNames, Tracking, differ }
@@ -15,12 +16,12 @@ pub data Rejected { lines: List<BadLine> }
 
 // Returns the frames in order, or fails with all the bad lines. A broken quote or line ending
 // ends the search for them, since it's unclear where the next row begins.
-pub fn read(text: Str, names: TeamNames) -> List<Frame> {
+pub fn read(text: Str, names: TeamNames, ground: Ground) -> List<Frame> {
   spec file = rows_in(to_strict_csv(text))
 
   // A good file is always accepted, and no other is.
   spec is_whole = is_table(to_strict_csv(text))
-  claim succeeds == (is_whole and every at in 0..file.size { is_good(file, at, names) })
+  claim succeeds == (is_whole and every at in 0..file.size { is_good(file, at, names, ground) })
 
   // One row with no team, or one that repeats an id, is enough to refuse the file, and is listed.
   claim every row in file {
@@ -31,6 +32,17 @@ pub fn read(text: Str, names: TeamNames) -> List<Frame> {
 
   claim every at, row in file {
     if is_repeat(file, at) { fails Rejected(rejected) and lists(rejected.lines, row) }
+  }
+
+  // So is one whose player is beyond the run-off.
+  claim every row in file {
+    if not stands_on(row, ground) { fails Rejected(rejected) and lists(rejected.lines, row) }
+  }
+
+  claim if succeeds {
+    every frame in result {
+      every player in frame.players { ground.contains(Vector { x: player.x, y: player.y }) }
+    }
   }
 
   // The frames are just those that the rows name, in order, and each holds just its rows' players.
@@ -73,19 +85,21 @@ pub fn read(text: Str, names: TeamNames) -> List<Frame> {
     while rows.next() {
       invariant 0 <= done <= file.size and identical(rows_after(rows), file[done..])
       invariant every at in 0..done {
-        if not is_complete(file[at], names) or is_repeat(file, at) { lists(bad_lines, file[at]) }
+        if not is_complete(file[at], names, ground) or is_repeat(file, at) {
+          lists(bad_lines, file[at])
+        }
       }
 
       invariant has_ids_of(tracking, file[..done])
       invariant if bad_lines.is_empty() { has_players_of(tracking, file[..done], names) }
       invariant if bad_lines.is_empty() { has_attacks_of(tracking, file[..done], names) }
       invariant is_table(strict) == is_unbroken(rows)
-      invariant bad_lines.is_empty() == every at in 0..done { is_good(file, at, names) }
+      invariant bad_lines.is_empty() == every at in 0..done { is_good(file, at, names, ground) }
 
       prove done < file.size and identical(file[done], rows)
-      proof good_rows_fit(tracking, file, done, names)
+      proof good_rows_fit(tracking, file, done, names, ground)
       spec done += 1
-      add_row(edit tracking, rows, names) catch problem {
+      add_row(edit tracking, rows, names, ground) catch problem {
         bad_lines.push(BadLine { line: rows.line(), problem })
       }
     }
@@ -97,6 +111,7 @@ pub fn read(text: Str, names: TeamNames) -> List<Frame> {
 
   if not bad_lines.is_empty() { fail Rejected { lines: bad_lines } }
   prove has_players_of(tracking, file, names) and has_attacks_of(tracking, file, names)
+  proof players_stand_where_rows_do(file, names, ground)
   tracking.into_frames()
 }
 
@@ -120,9 +135,9 @@ fn rows_of(text: Str) -> sheet.Reader {
   rows
 }
 
-fn add_row(edit tracking: Tracking, row: sheet.Reader, names: TeamNames) {
+fn add_row(edit tracking: Tracking, row: sheet.Reader, names: TeamNames, ground: Ground) {
   claim if text_in(row, "team").is_empty() { fails }
-  claim succeeds == fits(old tracking, row, names)
+  claim succeeds == fits(old tracking, row, names, ground)
 
   claim every number: FrameNumber, id: Text {
     tracking.has(number, id)
@@ -161,16 +176,23 @@ fn add_row(edit tracking: Tracking, row: sheet.Reader, names: TeamNames) {
   // The id comes first, so that a repeat is found even if the rest of this row is bad.
   tracking.add_id(number, id, row.line())
 
-  player = Player {
-    team: names.team_of(id, cell(row, "team")),
-    x: component(row, "x"),
-    y: component(row, "y"),
-    vx: component(row, "vx"),
-    vy: component(row, "vy"),
+  tracking.add_player(number, read_player(row, names, ground))
+  tracking.set_attack(number, attacking(row, names), home_direction(row))
+}
+
+fn read_player(row: sheet.Reader, names: TeamNames, ground: Ground) -> Player {
+  claim succeeds == (player_in(row, names) is not none and stands_on(row, ground))
+  claim if succeeds { identical(player_in(row, names), some(result)) }
+
+  id = cell(row, "id")
+  team = names.team_of(id, cell(row, "team"))
+  (x, y) = (float(row, "x"), float(row, "y"))
+  (vx, vy) = (component(row, "vx"), component(row, "vy"))
+  if not ground.contains(Vector { x, y }) {
+    fail Problem.off_pitch(id, cell(row, "x"), cell(row, "y"))
   }
 
-  tracking.add_player(number, player)
-  tracking.set_attack(number, attacking(row, names), home_direction(row))
+  Player { team, x, y, vx, vy }
 }
 
 fn cell(row: sheet.Reader, column: Str) -> Str {
@@ -184,10 +206,13 @@ fn frame_number(text: Str) -> FrameNumber {
   FrameNumber.of(number) else fail Problem.bad_frame_number(text)
 }
 
-fn component(row: sheet.Reader, column: Str) -> Component {
+fn float(row: sheet.Reader, column: Str) -> F64 {
   text = cell(row, column)
-  number = text.to_float() else fail Problem.bad_component(column, text)
-  Component.of(number) else fail Problem.bad_component(column, text)
+  text.to_float() else fail Problem.bad_component(column, text)
+}
+
+fn component(row: sheet.Reader, column: Str) -> Component {
+  Component.of(float(row, column)) else fail Problem.bad_component(column, cell(row, column))
 }
 
 // Returns none if the cell is blank, or there's no such column.

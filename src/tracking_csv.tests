@@ -1,16 +1,22 @@
 import ./attack { Attack }
+import ./pitch { Pitch }
 import ./players { Team }
 
 const header: Text = "frame,id,team,x,y,vx,vy\n"
+const usual = Ground { pitch: Pitch { length: 105.0, width: 68.0 }, run_off: 10.0 }
+const widest = Ground { pitch: Pitch { length: 1000.0, width: 1000.0 }, run_off: 1e6 }
 
-fn complaints(text: Str) -> List<Text> {
-  _ = read(text, TeamNames {}) catch rejected { return rejected.lines.map(bad => bad.message()) }
+fn complaints(text: Str, ground: Ground = usual) -> List<Text> {
+  _ = read(text, TeamNames {}, ground) catch rejected {
+    return rejected.lines.map(bad => bad.message())
+  }
+
   []
 }
 
 test "columns are found by name, whatever their order, case and spacing" {
   text = "\u{feff}VY, vx ,Y,X,note,Team,Id,Frame\r\n4,-3, 2.5 ,1e1,\"a, b\", Away ,9,7\r\n\r\n"
-  frames = read(text, TeamNames {})
+  frames = read(text, TeamNames {}, usual)
   expect frames.map(frame => frame.number) == [7]
   expect frames[0].players == [Player { team: :away, x: 10.0, y: 2.5, vx: -3.0, vy: 4.0 }]
 }
@@ -18,7 +24,7 @@ test "columns are found by name, whatever their order, case and spacing" {
 test "players read back as they were written" (players: List<Player>) {
   var text = header
   for id, p in players { text.add("1,{id},{p.team.name},{p.x},{p.y},{p.vx},{p.vy}\n") }
-  expect read(text, TeamNames {}).flat_map(frame => frame.players) == players
+  expect read(text, TeamNames {}, widest).flat_map(frame => frame.players) == players
 }
 
 test "every bad line is named" {
@@ -79,7 +85,7 @@ test "any line of a frame may describe its attack" {
     """
 
   fallback = Attack { team: :home, home_direction: :right }
-  expect read(attack_header + rows, TeamNames {}).map(frame => frame.attack(fallback)) == [
+  expect read(attack_header + rows, TeamNames {}, usual).map(frame => frame.attack(fallback)) == [
     Attack { team: :away, home_direction: :left },
     Attack { team: :home, home_direction: :left },
     fallback,
@@ -113,7 +119,7 @@ test "just the lines with a repeated id or no team are rejected" (rows: List<(Fe
     seen.push((frame, id))
   }
 
-  frames = read(text, TeamNames {}) catch rejected {
+  frames = read(text, TeamNames {}, usual) catch rejected {
     expect rejected.lines.map(bad => bad.line) == expected
     return
   }
@@ -169,13 +175,14 @@ test "a repeated id is listed even if its first row is bad too" {
 }
 
 test "a blank cell doesn't undo what an earlier line said of the attack" {
-  frames = read(attack_header + "1,4,away,0,0,0,0,away,left\n1,9,home,0,0,0,0,,", TeamNames {})
+  frames =
+    read(attack_header + "1,4,away,0,0,0,0,away,left\n1,9,home,0,0,0,0,,", TeamNames {}, usual)
   expect frames[0].attack(Attack { team: :home, home_direction: :right })
     == Attack { team: :away, home_direction: :left }
 }
 
 test "positions and velocities may be a million from 0" {
-  expect read(header + "0,9,home,1000000,-1000000,-1e6,1e6", TeamNames {})[0].players
+  expect read(header + "0,9,home,1000000,-1000000,-1e6,1e6", TeamNames {}, widest)[0].players
     == [Player { team: :home, x: 1e6, y: -1e6, vx: -1e6, vy: 1e6 }]
 }
 
@@ -216,7 +223,7 @@ test "no other column changes what's read, wherever it is and whatever it holds"
 
   text =
     columns.map(column => column.0).join(",") + "\n" + columns.map(column => column.1).join(",")
-  frames = read(text, TeamNames {})
+  frames = read(text, TeamNames {}, usual)
   expect frames.map(frame => (frame.number, frame.attacking, frame.home_direction))
     == [(7, some(Team.away), some(Direction.left))]
   expect frames[0].players == [Player { team: :away, x: 1.0, y: 2.0, vx: 3.0, vy: 4.0 }]
@@ -252,6 +259,7 @@ table Ending    | cells: Str          | is_good: Bool | fits_header: Bool {
   no_team       | ",,0,0,0,0,,"       | false         | true
   other_team    | ",ball,0,0,0,0,,"   | false         | true
   bad_number    | ",home,0,NaN,0,0,," | false         | true
+  off_pitch     | ",home,63,0,0,0,,"  | false         | true
   bad_attacker  | ",home,0,0,0,0,us," | false         | true
   bad_direction | ",home,0,0,0,0,,up" | false         | true
   nothing       | ""                  | false         | false
@@ -267,7 +275,7 @@ test "no bad line hides another, and no good line is listed" (rows: List<(Few, F
     if ending.fits_header { seen.push((frame, id)) }
   }
 
-  _ = read(text, TeamNames {}) catch rejected {
+  _ = read(text, TeamNames {}, usual) catch rejected {
     expect rejected.lines.map(bad => bad.line) == expected
     return
   }
@@ -283,4 +291,15 @@ test "spaces around a quoted cell are ignored too" {
     """
 
   expect complaints(rows) == ["line 3: player '9' appears twice in frame 1, first on line 2"]
+}
+
+test "a player beyond the run-off is off the pitch, however near or far" {
+  x = each("62.50000000000001", "-1000000.5", "1e300")
+  expect complaints("{header}1,9,home,{x},0,0,0").map(line => "{line.cut_text(": positions").0}")
+    == ["line 2: player '9' is off the pitch at ({x}, 0)"]
+}
+
+test "a player who's off the pitch says nothing about the attack" {
+  rows = "1,9,home,0,45,0,0,home,left\n1,4,away,0,0,0,0,away,right"
+  expect complaints(attack_header + rows).map(line => "{line.cut(':').0}") == ["line 2"]
 }

@@ -42,25 +42,30 @@ spec fn team_in(row: sheet.Reader, column: Str, names: TeamNames) -> Team? {
   if name.equals_no_case_ascii(names.away) { :away } else { none }
 }
 
-spec fn component_in(row: sheet.Reader, column: Str) -> Component? {
-  Component.of(try text_in(row, column).to_float())
+spec fn float_in(row: sheet.Reader, column: Str) -> F64? { text_in(row, column).to_float() }
+
+spec fn stands_on(row: sheet.Reader, ground: Ground) -> Bool {
+  float_in(row, "x") is some(x)
+    and float_in(row, "y") is some(y)
+    and ground.contains(Vector { x, y })
 }
 
 spec fn player_in(row: sheet.Reader, names: TeamNames) -> Player? {
   Player {
     team: try team_in(row, "team", names),
-    x: try component_in(row, "x"),
-    y: try component_in(row, "y"),
-    vx: try component_in(row, "vx"),
-    vy: try component_in(row, "vy"),
+    x: try Coordinate.of(try float_in(row, "x")),
+    y: try Coordinate.of(try float_in(row, "y")),
+    vx: try Component.of(try float_in(row, "vx")),
+    vy: try Component.of(try float_in(row, "vy")),
   }
 }
 
-// Whether a row has a frame, an id, a team, a position and a velocity.
-spec fn is_complete(row: sheet.Reader, names: TeamNames) -> Bool {
+// Whether a row has a frame, an id, a team, a position on the ground and a velocity.
+spec fn is_complete(row: sheet.Reader, names: TeamNames, ground: Ground) -> Bool {
   frame_in(row) is not none
     and not text_in(row, "id").is_empty()
     and player_in(row, names) is not none
+    and stands_on(row, ground)
 }
 
 spec fn has_id(row: sheet.Reader, number: FrameNumber, id: Str) -> Bool {
@@ -160,9 +165,9 @@ spec fn contradicts(first: sheet.Reader, second: sheet.Reader, names: TeamNames)
 }
 
 // Whether there's nothing wrong with a row, by itself or beside those above it.
-spec fn is_good(rows: [sheet.Reader], at: Int, names: TeamNames) -> Bool {
+spec fn is_good(rows: [sheet.Reader], at: Int, names: TeamNames, ground: Ground) -> Bool {
   0 <= at < rows.size
-    and is_complete(rows[at], names)
+    and is_complete(rows[at], names, ground)
     and has_clear_attack(rows[at], names)
     and every above in 0..at {
       not is_same_player(rows[above], rows[at]) and not contradicts(rows[above], rows[at], names)
@@ -170,8 +175,8 @@ spec fn is_good(rows: [sheet.Reader], at: Int, names: TeamNames) -> Bool {
 }
 
 // Whether there's nothing wrong with a row, by itself or beside what's been gathered.
-spec fn fits(tracking: Tracking, row: sheet.Reader, names: TeamNames) -> Bool {
-  is_complete(row, names)
+spec fn fits(tracking: Tracking, row: sheet.Reader, names: TeamNames, ground: Ground) -> Bool {
+  is_complete(row, names, ground)
     and has_clear_attack(row, names)
     and frame_in(row) is some(number)
     and not tracking.has(number, text_in(row, "id"))
@@ -180,10 +185,25 @@ spec fn fits(tracking: Tracking, row: sheet.Reader, names: TeamNames) -> Bool {
 }
 
 // Checking a row against what's been gathered is the same as checking it against the rows above.
-proof fn good_rows_fit(tracking: Tracking, rows: [sheet.Reader], at: Int, names: TeamNames) {
+proof fn good_rows_fit(
+  tracking: Tracking,
+  rows: [sheet.Reader],
+  at: Int,
+  names: TeamNames,
+  ground: Ground,
+) {
   require 0 <= at < rows.size, has_ids_of(tracking, rows[..at])
-  claim if is_repeat(rows, at) { not fits(tracking, rows[at], names) }
+  claim if is_repeat(rows, at) { not fits(tracking, rows[at], names, ground) }
   claim if has_attacks_of(tracking, rows[..at], names) {
-    fits(tracking, rows[at], names) == is_good(rows, at, names)
+    fits(tracking, rows[at], names, ground) == is_good(rows, at, names, ground)
+  }
+}
+
+proof fn players_stand_where_rows_do(rows: [sheet.Reader], names: TeamNames, ground: Ground) {
+  require every row in rows { stands_on(row, ground) }
+  claim every number: FrameNumber {
+    every player in players_in(rows, number, names) {
+      ground.contains(Vector { x: player.x, y: player.y })
+    }
   }
 }
