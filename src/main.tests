@@ -428,3 +428,48 @@ test "just the players beyond the run-off are rejected, on any pitch" (
     expect (read_file_bytes("out/frame-000000.ppm") is not none) == expected.is_empty()
   })
 }
+
+fn picture_of(frame: Int) -> List<u8> {
+  read_file_bytes("out/frame-{frame.zero_pad(6)}.ppm") else panic("frame {frame} has no picture")
+}
+
+test "a frame that doesn't give the attack keeps that of the frame before" with scenarios {
+  input = """
+    frame,id,team,x,y,vx,vy,attacking,home_direction
+    4,9,home,-30,10,0,0,,right
+    4,4,away,10,0,0,0,,
+    0,9,home,-30,10,0,0,,left
+    0,4,away,10,0,0,0,,
+    5,9,home,-30,10,0,0,,
+    5,4,away,10,0,0,0,,
+    2,9,home,-30,10,0,0,away,
+    2,4,away,10,0,0,0,,
+    1,9,home,-30,10,0,0,,
+    1,4,away,10,0,0,0,,
+    3,9,home,-30,10,0,0,,
+    3,4,away,10,0,0,0,,
+    """
+
+  with_tool(() => {
+    expect overall_cells("- out --size 200", input) == "16686 25866 288"
+    for (frame, is_home_attacking, is_home_on_right) in [
+      (0, true, true),
+      (2, false, false),
+      (4, false, true),
+    ] {
+      expect picture_of(frame + 1) == picture_of(frame)
+
+      // The first is on the arrow above the pitch, and the second is in the right half.
+      expect is_orange(frame, 108, 5) == is_home_attacking
+      expect is_orange(frame, 151, 85) == is_home_on_right
+    }
+  })
+}
+
+// Whether a pixel has more red than blue, in a picture of 200 by 137.
+fn is_orange(frame: Int, column: Int, row: Int) -> Bool {
+  file = picture_of(frame)
+  pixels = file.strip_prefix("P6\n200 137\n255\n") else panic("the header is wrong")
+  start = 3 * (200 * row + column)
+  pixels[start] > pixels[start + 2]
+}
