@@ -3,6 +3,7 @@
 import cli
 import io
 import system
+import ./attack { Attack }
 import ./control { Model }
 import ./options { Options }
 import ./picture
@@ -45,6 +46,15 @@ spec fn are_near(frames: [Frame], options: Options) -> Bool {
   }
 }
 
+// Whether each part of an attack is from the last of these frames that gives it, or else the
+// options.
+spec fn is_last_said(attack: Attack, frames: [Frame], options: Options) -> Bool {
+  teams = frames.filter_map(frame => frame.attacking)
+  directions = frames.filter_map(frame => frame.home_direction)
+  attack.team == (teams.last() else options.attacking)
+    and attack.home_direction == (directions.last() else options.home_direction)
+}
+
 // Whether each count is the sum of those of the frames that have been counted so far.
 spec fn is_sum_of_frames(tally: Tally) -> Bool {
   tally.home == Tally.of.calls.sum(call => call.result?.home else 0)
@@ -61,14 +71,14 @@ fn run(options: Options) {
   claim before io.write_stdout(_) { read_frames returned _ }
   claim Console.print never called
 
-  // Each frame is painted in turn, with its own players and attack, over those players' surface.
+  // Each frame is painted in turn, with its own players over their surface, and with the attack
+  // that the file last gave at or before it.
   claim before picture.paint(surface, players, attack, _) {
     at = picture.paint.calls.size
     last read_frames returned frames
       and at < frames.size
       and identical(players, frames[at].players)
-      and attack.team == (frames[at].attacking else options.attacking)
-      and attack.home_direction == (frames[at].home_direction else options.home_direction)
+      and is_last_said(attack, frames[..at + 1], options)
       and last Model.surface(_, modeled, _) returned made
       and identical(modeled, players)
       and identical(made, surface)

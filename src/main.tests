@@ -2,7 +2,7 @@
 import codec
 import shading { srgb }
 import server/scenarios { CommandResult, read_file_bytes, run_command, write_file }
-import ./attack { Attack, Direction }
+import ./attack { Direction }
 import ./control { Model }
 import ./picture { Style }
 import ./pitch { Grid, Pitch }
@@ -472,4 +472,39 @@ fn is_orange(frame: Int, column: Int, row: Int) -> Bool {
   pixels = file.strip_prefix("P6\n200 137\n255\n") else panic("the header is wrong")
   start = 3 * (200 * row + column)
   pixels[start] > pixels[start + 2]
+}
+
+// What a frame's one row says of the attack. The rows are written in the order of their `rank`.
+data Said { attacking: Team?, home_direction: Direction?, rank: Few }
+type Clip = List<Said> where 1 <= it.size <= 6
+
+test "each picture has the attack that was last given at or before it, in any order of rows" (
+  clip: Clip,
+  given: Attack,
+) with scenarios {
+  // The numbers have gaps, and 5 comes before 10 only as a number.
+  var input = "frame,id,team,x,y,vx,vy,attacking,home_direction\n"
+  for at in List.filled_by(clip.size, at => at).sorted_by(at => clip[at].rank) {
+    (team, way) = (clip[at].attacking?.name else "", clip[at].home_direction?.name else "")
+    input.add("{5 * at},9,home,-30,10,0,0,{team},{way}\n")
+  }
+
+  players = [Player { team: :home, x: -30.0, y: 10.0, vx: 0.0, vy: 0.0 }]
+  grid = Grid { pitch: Pitch { length: 105.0, width: 68.0 }, columns: 1, rows: 1 }
+  surface = Model { reaction_time: 0.7, top_speed: 5.0, sharpness: 4.0 }.surface(players, grid)
+  style = Style { size: 100, home_color: srgb(0xf08028), away_color: srgb(0x1858c0) }
+  flags = "--attacking {given.team.name} --home-direction {given.home_direction.name}"
+
+  with_tool(() => {
+    expect run_command("- out --size 100 --columns 1 --rows 1 {flags}", input: input).exit_code == 0
+    for at in 0..clip.size {
+      attack = Attack {
+        team: clip[..at + 1].filter_map(said => said.attacking).last() else given.team,
+        home_direction: clip[..at + 1].filter_map(said => said.home_direction).last()
+          else given.home_direction,
+      }
+
+      expect picture_of(5 * at) == picture.paint(surface, players, attack, style).to_ppm()
+    }
+  })
 }
