@@ -2,7 +2,6 @@
 
 ## Open questions
 - **Does a rejected line stop the run?** The spec says that a repeated id, or a player with no team, "is rejected along with its line". Here every such line is named by its number, and the whole file is refused. Leaving the line out and carrying on would give the missing player's space to the other team, in a picture that looks right.
-- **Should a frame have to say who attacks, if others in the file do?** Here a frame that doesn't say takes the options' attack. So a file that only gives `home_direction` on the first frame of each half has the rest of one half drawn the wrong way round. The alternatives are to carry it over, or to reject the frame.
 - **Should a folder that has pictures in it be refused?** Here an earlier, longer run's pictures stay among the new ones, and any file with a picture's name is replaced, even the tracking file. The alternative is to insist on an empty folder.
 
 ## Rules that must always hold
@@ -11,7 +10,7 @@
 3. Every grid point is the center of a cell inside the pitch, and there are columns times rows of them.
 4. The cells that each team controls and the contested cells add up to the number of points, in each frame and over all of them.
 5. A player id that appears twice in a frame is rejected along with its line, and so is a player with no team.
-6. In every picture, the attacking team plays from left to right.
+6. In every picture, the attacking team plays from left to right, going by what the file last said at or before that frame, or else by the options.
 7. A file with a player beyond the run-off never gives a table or a picture, and nobody within it is rejected for where they stand.
 
 ## Other rules
@@ -25,7 +24,7 @@
 - A row with the wrong number of cells is rejected, and none of its cells is read.
 - A misplaced or unclosed quote, or a CR with no LF, is the last fault that's listed. It's named by the line that it's on.
 - A file with no frames is refused.
-- Any of a frame's lines may fill in `attacking` and `home_direction`, but a line that contradicts an earlier one is rejected. A rejected line says nothing about the attack. Nothing carries over from the frame before.
+- Any of a frame's lines may fill in `attacking` and `home_direction`, but a line that contradicts an earlier one is rejected. A rejected line says nothing about the attack. A frame may differ from the frame before it.
 - If a frame has only one team's players, that team controls the whole pitch.
 - Players in the run-off count, even if they're outside the picture. A velocity may be above the top speed.
 - The run-off's limit is rounded to a nanometer where that widens it, so that with `--length 90.1 --run-off 0.3`, an x of 45.35 is exactly at it.

@@ -32,8 +32,10 @@ A CSV file, or `-` for standard input, with a row for each player in each frame.
 | `team` | `home` or `away`, or the names that you give to `--home` and `--away` |
 | `x`, `y` | meters **from the center spot**, with x to the right along the pitch, and y up |
 | `vx`, `vy` | meters a second |
-| `attacking` (optional) | the attacking team, named as in `team`. By default it's `--attacking`, or else home |
-| `home_direction` (optional) | `left` or `right`, the way that home plays. By default it's `--home-direction`, or else right |
+| `attacking` (optional) | the attacking team, named as in `team` |
+| `home_direction` (optional) | `left` or `right`, the way that home plays |
+
+A frame that doesn't give `attacking` takes it from the nearest lower-numbered frame that does, in whatever order the rows come. So does `home_direction`, separately. Nothing carries backwards: until the first frame that gives a column, `--attacking` (home by default) or `--home-direction` (right by default) serves.
 
 A line is bad if its player stands more than the run-off beyond a goal line or a touchline, wherever their velocity leads. `--run-off METERS` is from 0 to 1,000,000, and 10 by default, so by default x may be from -62.5 to 62.5, and y from -44 to 44. That catches most data that's measured from a corner, or in centimeters. The command doesn't guess at origins or units, and **wrong data that fits inside the run-off, such as positions from 0 to 1, isn't noticed.**
 
@@ -50,7 +52,7 @@ Proved:
 - No picture or row of the table comes from a file with a player more than a nanometer beyond the run-off of the options' pitch, and a row isn't bad for a position within it. That a limit with decimals, such as 45.35, is met exactly is only tested.
 - One row with no team, with a player beyond the run-off, or with the frame and id of a row above it, is enough to refuse the file, and its line is in the list of bad lines, unless the header is refused or broken CSV comes first. The command then exits with 1, before any picture or row of the table. Printing the list is only tested.
 - A file whose header is accepted, whose CSV is unbroken and whose rows are all good is read without complaint, and no other file is. Its frames come out once each and in order, with exactly their rows' players, and the attacking team and direction that those rows give.
-- Each frame is painted and counted with its own players, on the pitch and grid that the options give. Its attack is the one that its rows give, or else the options'.
+- Each frame is painted and counted with its own players, on the pitch and grid that the options give. Its attacking team and its direction are each the last that the file gives at or before that frame, or else the options'.
 - A run that gets to its end has saved as many pictures as there are frames, and one that stops at a failure doesn't exit with 0.
 - In every picture, the mapping between the pitch and the pixels puts the attack from left to right, with its left wing at the top. That holds for where things are drawn, down to a centimeter on the pitch, and for the place that a pixel takes its color from. What's painted there is only tested.
 

@@ -136,16 +136,17 @@ fn run(options: Options) {
   io.make_folders(folder)
 
   print_line(report.header())
-  var overall = Tally {}
+  var overall = Tally {}, attack = options.attack()
   for done, frame in frames {
     invariant picture.paint.calls.size == done
     invariant io.save.calls.size == done and io.save never failed
     invariant report.row.calls.size == done and is_sum_of_frames(overall)
     invariant overall.home + overall.away + overall.contested == points * done
+    invariant is_last_said(attack, frames[..done], options)
 
     players = frame.players
     surface = options.model().surface(players, options.grid())
-    attack = frame.attack(fallback: options.attack())
+    attack = frame.attack(fallback: attack)
     canvas = picture.paint(surface, players, attack, options.style())
 
     // A picture can be made again, so it isn't worth waiting for the disk.

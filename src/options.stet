@@ -16,6 +16,7 @@ type TeamColor = Color where it.alpha() == 255, "can't be transparent"
 
 // Shows which team would win a loose ball at each point of a football pitch.
 // Positions are meters from the center spot. A file with a player beyond the run-off is refused.
+// A frame with no attacking or home_direction keeps that of the nearest earlier frame that has one.
 pub data Options {
   tracking: cli.FileOrDash,  // a CSV file with the columns frame, id, team, x, y, vx and vy
   folder: cli.File,  // where to write a PPM picture of each frame
@@ -30,8 +31,8 @@ pub data Options {
   rows: CellCount = 68,  // cells across the width
   home: TeamName = "home",  // what the file calls the home team
   away: TeamName = "away",  // what the file calls the away team
-  attacking: Team = :home,  // who attacks, in frames that don't say
-  home_direction: Direction = :right,  // which way home plays, in frames that don't say
+  attacking: Team = :home,  // who attacks, until the first frame that says
+  home_direction: Direction = :right,  // which way home plays, until the first frame that says
   home_color: TeamColor = colors.rgb(0xf0, 0x80, 0x28),  // as in CSS
   away_color: TeamColor = colors.rgb(0x18, 0x58, 0xc0),  // as in CSS
   size: PictureSize = 1200,  // a picture's longer side
