@@ -508,3 +508,15 @@ test "each picture has the attack that was last given at or before it, in any or
     }
   })
 }
+
+fn not_utf8_on(line: Int) -> CommandResult {
+  CommandResult {
+    exit_code: 1,
+    stderr: "pitch-control: line {line}: the tracking data isn't UTF-8 text\n",
+  }
+}
+
+test "a file that isn't UTF-8 is refused with the line of its first such byte" with scenarios {
+  input = concat([header, "0,Özil,home,0,0,0,0\n0,M", [u8(0xfc)], "ller,away,9,0,0,0\n"])
+  with_tool(() => { expect run_command("- out", input: input) == not_utf8_on(3) })
+}
