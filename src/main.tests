@@ -520,3 +520,29 @@ test "a file that isn't UTF-8 is refused with the line of its first such byte" w
   input = concat([header, "0,Özil,home,0,0,0,0\n0,M", [u8(0xfc)], "ller,away,9,0,0,0\n"])
   with_tool(() => { expect run_command("- out", input: input) == not_utf8_on(3) })
 }
+
+// What may come above a line that isn't UTF-8, with the number of lines that it takes.
+table Above    | text: Str                   | lines: Int {
+  row          | "0,Özil,home,0,0,0,0\n"     | 1
+  windows_row  | "1,9,home,0,0,0,0\r\n"      | 1
+  blank        | "\n"                        | 1
+  no_team      | "0,4,,0,0,0,0\n"            | 1
+  quoted_break | "0,\"a\nb\",home,0,0,0,0\n" | 2
+  quoted_cr    | "0,\"a\rb\",home,0,0,0,0\n" | 1
+  open_quote   | "0,\"\u{fffd}\n"            | 1
+}
+
+test "only the first line that isn't UTF-8 is named, whatever surrounds it" (
+  above: List<Above>,
+  high_byte: u8,
+  below: List<u8>,
+) with scenarios {
+  // No byte above 127 is a character by itself.
+  input = concat([header, above.map(piece => "{piece.text}").join(""), "0,M", [high_byte | 0x80]])
+  ending = each(concat([""]), concat(["\n", below]))
+  with_tool(() => {
+    expect run_command("- out", input: input + ending)
+      == not_utf8_on(2 + above.sum(piece => piece.lines))
+    expect read_file_bytes("out/frame-000000.ppm") is none
+  })
+}
