@@ -15,7 +15,7 @@
 
 ## Other rules
 - Rows may come in any order, and frames are printed in order of their numbers. Other columns are ignored, even if they share a name, but a column that's used can't be given twice.
-- The file has to be UTF-8, even in the columns that are ignored. One that isn't is refused without a line number.
+- The file has to be UTF-8, even in the columns that are ignored. A byte that isn't is named by the line that it's on, even in a row that spans lines.
 - ASCII spaces and tabs around a cell are ignored, even a quoted one. So is the case of ASCII letters in column names, team names and directions, but not in ids.
 - An id is unique across both teams, so two players can't both be `9`.
 - A bad row is listed once, for the first fault that's found. It still counts as an appearance of its id, if its frame and id can be read.

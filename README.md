@@ -39,7 +39,7 @@ A frame that doesn't give `attacking` takes it from the nearest lower-numbered f
 
 A line is bad if its player stands more than the run-off beyond a goal line or a touchline, wherever their velocity leads. `--run-off METERS` is from 0 to 1,000,000, and 10 by default, so by default x may be from -62.5 to 62.5, and y from -44 to 44. That catches most data that's measured from a corner, or in centimeters. The command doesn't guess at origins or units, and **wrong data that fits inside the run-off, such as positions from 0 to 1, isn't noticed.**
 
-If any line is bad, the command lists the bad lines by number, writes nothing and exits with 1. It exits with 2 for a bad option, or a file that can't be read or written. That includes the table, so a closed pipe, as after `| head`, ends the run with a message.
+If any line is bad, the command lists the bad lines by number, writes nothing and exits with 1. If the file isn't UTF-8, it names only the first line with such a byte, and no other fault. It exits with 2 for a bad option, or a file that can't be read or written. That includes the table, so a closed pipe, as after `| head`, ends the run with a message.
 
 ## What's proved and what's tested
 Proved:
@@ -50,8 +50,8 @@ Proved:
 - The `all` row's counts are the sums of the frames' counts, and add up to the number of points times the number of frames.
 - The three shares are never negative, and add up to exactly 100%. Printing the counts and the shares is only tested.
 - No picture or row of the table comes from a file with a player more than a nanometer beyond the run-off of the options' pitch, and a row isn't bad for a position within it. That a limit with decimals, such as 45.35, is met exactly is only tested.
-- One row with no team, with a player beyond the run-off, or with the frame and id of a row above it, is enough to refuse the file, and its line is in the list of bad lines, unless the header is refused or broken CSV comes first. The command then exits with 1, before any picture or row of the table. Printing the list is only tested.
-- A file whose header is accepted, whose CSV is unbroken and whose rows are all good is read without complaint, and no other file is. Its frames come out once each and in order, with exactly their rows' players, and the attacking team and direction that those rows give.
+- One row with no team, with a player beyond the run-off, or with the frame and id of a row above it, is enough to refuse the file, and its line is in the list of bad lines, unless the file isn't UTF-8, the header is refused or broken CSV comes first. The command then exits with 1, before any picture or row of the table. Printing the list is only tested.
+- A UTF-8 file whose header is accepted, whose CSV is unbroken and whose rows are all good is read without complaint, and no other file is. Its frames come out once each and in order, with exactly their rows' players, and the attacking team and direction that those rows give.
 - Each frame is painted and counted with its own players, on the pitch and grid that the options give. Its attacking team and its direction are each the last that the file gives at or before that frame, or else the options'.
 - A run that gets to its end has saved as many pictures as there are frames, and one that stops at a failure doesn't exit with 0.
 - In every picture, the mapping between the pitch and the pixels puts the attack from left to right, with its left wing at the top. That holds for where things are drawn, down to a centimeter on the pitch, and for the place that a pixel takes its color from. What's painted there is only tested.
@@ -64,4 +64,5 @@ Only tested:
 - The probabilities' values, and the blend at each pixel, which are both compared with plain models.
 - The players, their arrows, the markings and the arrow above the pitch, and saving each picture under its frame's name.
 - Reading the options, and that the model's settings, the teams' names, the colors and the size take effect.
+- Refusing a file that isn't UTF-8, and the line that's named for it.
 - The wording of messages, and that a refused file's list has no good line in it.

@@ -12,10 +12,7 @@ import ./shares { Tally }
 import ./tracking { Frame }
 import ./tracking_csv { Rejected }
 
-table Unusable | message: Str {
-  not_utf8     | "the tracking data isn't UTF-8 text"
-  no_frames    | "the tracking data has no frames"
-}
+type NoFrames {}
 
 fn read_frames(options: Options) -> List<Frame> {
   claim if succeeds {
@@ -30,9 +27,9 @@ fn read_frames(options: Options) -> List<Frame> {
   }
 
   input = io.reader_or_stdin(options.tracking.path()).read_all()
-  text = input.utf8() else fail Unusable.not_utf8
+  text = tracking_csv.decode(input)
   frames = tracking_csv.read(text, options.team_names(), options.ground())
-  if frames.is_empty() { fail Unusable.no_frames }
+  if frames.is_empty() { fail NoFrames {} }
   frames
 }
 
@@ -170,7 +167,7 @@ fn main() -> u8 {
   run(options) catch failure {
     match failure {
       Rejected(rejected) => for bad_line in rejected.lines { complain(bad_line.message()) }
-      Unusable(reason) => complain(reason.message)
+      NoFrames(_) => complain("the tracking data has no frames")
       io.Error(e) => return io.report(2, "pitch-control: {e}")
     }
 

@@ -135,10 +135,7 @@ test "data that's empty, isn't text or is missing is refused" with scenarios {
       == CommandResult { exit_code: 1, stderr: "pitch-control: the tracking data has no frames\n" }
 
     write_file("duel.csv", [u8(0xff)])
-    expect run_command(strip) == CommandResult {
-      exit_code: 1,
-      stderr: "pitch-control: the tracking data isn't UTF-8 text\n",
-    }
+    expect run_command(strip) == not_utf8_on(1)
 
     expect run_command(strip.replace("duel", "lost")) == CommandResult {
       exit_code: 2,

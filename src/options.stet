@@ -18,7 +18,7 @@ type TeamColor = Color where it.alpha() == 255, "can't be transparent"
 // Positions are meters from the center spot. A file with a player beyond the run-off is refused.
 // A frame with no attacking or home_direction keeps that of the nearest earlier frame that has one.
 pub data Options {
-  tracking: cli.FileOrDash,  // a CSV file with the columns frame, id, team, x, y, vx and vy
+  tracking: cli.FileOrDash,  // a UTF-8 CSV file with the columns frame, id, team, x, y, vx and vy
   folder: cli.File,  // where to write a PPM picture of each frame
   reaction_time: ReactionTime = 0.7,  // how long a player takes to change course
   top_speed: Speed = 5.0,  // how fast a player then runs, in meters a second

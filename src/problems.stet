@@ -2,6 +2,7 @@
 import csv
 
 pub type Problem =
+  | not_utf8
   | bad_csv(csv.ErrorKind)
   | missing_column(name: Text)
   | repeated_column(name: Text)
@@ -19,6 +20,7 @@ pub data BadLine { line: Size, problem: Problem }
 
 pub fn BadLine.message(self) -> Text {
   reason: Text = match @problem {
+    :not_utf8 => "the tracking data isn't UTF-8 text"
     :bad_csv(kind) => "{kind.message()}"
     :missing_column(name) => "there's no column called '{name}'"
     :repeated_column(name) => "there's more than one column called '{name}'"

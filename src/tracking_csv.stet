@@ -14,6 +14,16 @@ const optional_columns: List<Text> = ["attacking", "home_direction"]
 
 pub data Rejected { lines: List<BadLine> }
 
+// Returns the file as text, or fails with just the first line that isn't UTF-8.
+pub fn decode(file: [u8]) -> Str {
+  from file
+
+  if file.utf8() is some(text) { return text }
+  at = file.find_invalid_utf8() else panic("the file isn't UTF-8")
+  line = 1 + file[..at].count(byte => byte == '\n')
+  fail Rejected { lines: [BadLine { line, problem: :not_utf8 }] }
+}
+
 // Returns the frames in order, or fails with all the bad lines. A broken quote or line ending
 // ends the search for them, since it's unclear where the next row begins.
 pub fn read(text: Str, names: TeamNames, ground: Ground) -> List<Frame> {
