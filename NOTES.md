@@ -1,8 +1,7 @@
 # Notes
 
 ## Open questions
-- **Does a rejected line stop the run?** The spec says that a repeated id, or a player with no team, "is rejected along with its line". Here every such line is named by its number, and the whole file is refused. Leaving the line out and carrying on would give the missing player's space to the other team, in a picture that looks right.
-- **Should a folder that has pictures in it be refused?** Here an earlier, longer run's pictures stay among the new ones, and any file with a picture's name is replaced, even the tracking file. The alternative is to insist on an empty folder.
+None.
 
 ## Rules that must always hold
 1. At every grid point, the two teams' probabilities sum to one.
@@ -12,6 +11,7 @@
 5. A player id that appears twice in a frame is rejected along with its line, and so is a player with no team.
 6. In every picture, the attacking team plays from left to right, going by what the file last said at or before that frame, or else by the options.
 7. A file with a player beyond the run-off never gives a table or a picture, and nobody within it is rejected for where they stand.
+8. Any bad line refuses the whole file. Leaving it out would give the missing player's space to the other team, in a picture that looks right.
 
 ## Other rules
 - Rows may come in any order, and frames are printed in order of their numbers. Other columns are ignored, even if they share a name, but a column that's used can't be given twice.
@@ -33,5 +33,5 @@
 - The flip is a half turn and not a mirror image, so a left winger stays on the attack's left.
 - A player's disc covers the arrow of one who's barely moving: under about 1 meter a second, on a full-size pitch.
 - Colors are interpolated between grid points. On a pitch under 90 by 45 meters, the markings shrink to fit.
-- A picture replaces any file of the same name. Other files in the folder stay, including an earlier run's pictures.
+- The folder needn't be empty. A picture replaces any file of the same name, even the tracking file. Other files in the folder stay, including an earlier run's pictures.
 - To keep the arithmetic sound, numbers have wide ranges: velocities within a million of 0, sides from 1 to 1,000 meters, up to 10,000 columns and rows, a reaction time up to 1,000 seconds, a top speed from 0.001 to 1,000, and pictures from 100 to 10,000 pixels.
