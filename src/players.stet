@@ -1,5 +1,5 @@
 // The two teams, and a player's state at one moment.
-import ./pitch { Vector }
+import ./pitch { Ground, Vector }
 
 pub type Team = home | away
 
@@ -14,4 +14,10 @@ pub data Player { team: Team, x: Coordinate, y: Coordinate, vx: Component, vy: C
 // Where the player will be if they keep their velocity.
 pub fn Player.position_after(self, seconds: F64) -> Vector {
   Vector { x: @x + @vx * seconds, y: @y + @vy * seconds }
+}
+
+// Coordinate's range never keeps a player from a place that the run-off allows.
+pub proof fn any_place_on_the_ground_fits(ground: Ground, place: Vector) {
+  require ground.contains(place)
+  claim Coordinate.of(place.x) is not none and Coordinate.of(place.y) is not none
 }
