@@ -32,7 +32,14 @@ test "$(wc -c < finest/frame-000000.ppm)" -eq $((18 + 10000 * 6829 * 3))
 rm -r finest
 
 # A whole match, whose last line repeats an id.
+frames 135000 > match.csv
 code=0
-{ frames 135000; echo 5,3,home,0,0,0,0; } | "$PROGRAM" - match 2> errors || code=$?
+{ cat match.csv; echo 5,3,home,0,0,0,0; } | "$PROGRAM" - match 2> errors || code=$?
 test "$code" -eq 1
 grep -qF "line 2970002: player '3' appears twice in frame 5, first on line 115" errors
+
+# The same match, whose last line isn't UTF-8.
+code=0
+{ cat match.csv; printf '5,M\374ller,home,0,0,0,0\n'; } | "$PROGRAM" - match 2> errors || code=$?
+test "$code" -eq 1
+test "$(cat errors)" = "pitch-control: line 2970002: the tracking data isn't UTF-8 text"
