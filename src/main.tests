@@ -159,6 +159,10 @@ test "a setting that's out of range is refused" with scenarios {
     ("--run-off", "nan"),
     ("--home", "Away"),
     ("--home", "''"),
+    ("--ball", "Away"),
+    ("--ball", "HOME"),
+    ("--ball", "''"),
+    ("--ball", "' '"),
     ("--reaction-time", "1000.1"),
     ("--top-speed", "1000.1"),
     ("--length", "0.9"),
@@ -541,5 +545,50 @@ test "only the first line that isn't UTF-8 is named, whatever surrounds it" (
     expect run_command("- out", input: input + ending)
       == not_utf8_on(2 + above.sum(piece => piece.lines))
     expect read_file_bytes("out/frame-000000.ppm") is none
+  })
+}
+
+// Home's 9 stands beyond all but the goalkeeper.
+fn breakaway(frame: Int) -> Text {
+  "{frame},9,home,38,5,6,-2\n{frame},10,home,11,-5,6,1\n"
+    + "{frame},21,away,47,0,0,0\n{frame},25,away,25,5,4,-1\n"
+}
+
+test "the ball changes no share, and a frame with only a ball is all contested" with scenarios {
+  input = "{header}{breakaway(0)}0,9,ball,12,-4,8,1\n1,,Ball,70,-50,,\n{breakaway(1)}"
+    + "{breakaway(2)}2,ball,ball,,,NaN,NaN\n3,,ball,0,0,,\n"
+
+  with_tool(() => {
+    expect run_command("- out --size 200", input: input) == CommandResult {
+      stdout: "  frame     home     away  contested  home_cells  away_cells  contested_cells\n"
+        + "      0    76.0%    21.4%       2.6%        5425        1528              187\n"
+        + "      1    76.0%    21.4%       2.6%        5425        1528              187\n"
+        + "      2    76.0%    21.4%       2.6%        5425        1528              187\n"
+        + "      3     0.0%     0.0%     100.0%           0           0             7140\n"
+        + "    all    57.0%    16.1%      26.9%       16275        4584             7701\n",
+    }
+  })
+}
+
+test "a second ball refuses the file" with scenarios {
+  input = "{header}0,a,ball,,,,\n{breakaway(0)}0,b,ball,12,-4,8,1\n"
+  with_tool(() => {
+    expect run_command("- out", input: input) == CommandResult {
+      exit_code: 1,
+      stderr: "pitch-control: line 7: frame 0 has a second ball, after the one on line 2\n",
+    }
+  })
+}
+
+test "--ball names the ball instead, which frees its usual name for a team" with scenarios {
+  input = "{header}0,9,ball,0,0,0,0\n0,9,FOOTBALL,12,-4,8,1\n"
+  with_tool(() => {
+    expect overall_cells("- out --size 100 --ball football --home ball", input) == "7140 0 0"
+    expect run_command("- out --ball football", input: input).stderr
+      .starts_with("pitch-control: line 2: team 'ball' is neither")
+    expect run_command("- out --home ball", input: input) == CommandResult {
+      exit_code: 2,
+      stderr: "pitch-control: --ball has to differ from both teams' names (see --help)\n",
+    }
   })
 }

@@ -9,7 +9,7 @@ import ./view { PictureSize }
 import ./control { Model, ReactionTime, Sharpness, Speed }
 import ./pitch { CellCount, Grid, Ground, Pitch, RunOff, Side }
 import ./shares { Threshold }
-import ./tracking { TeamNames }
+import ./tracking { BallName, TeamNames }
 
 type TeamName = Text where not it.is_empty(), "can't be empty"
 type TeamColor = Color where it.alpha() == 255, "can't be transparent"
@@ -17,6 +17,7 @@ type TeamColor = Color where it.alpha() == 255, "can't be transparent"
 // Shows which team would win a loose ball at each point of a football pitch.
 // Positions are meters from the center spot. A file with a player beyond the run-off is refused.
 // A frame with no attacking or home_direction keeps that of the nearest earlier frame that has one.
+// A frame may have one row for the ball, whose x and y are both blank if the cameras lost it.
 pub data Options {
   tracking: cli.FileOrDash,  // a UTF-8 CSV file with the columns frame, id, team, x, y, vx and vy
   folder: cli.File,  // where to write a PPM picture of each frame
@@ -31,12 +32,16 @@ pub data Options {
   rows: CellCount = 68,  // cells across the width
   home: TeamName = "home",  // what the file calls the home team
   away: TeamName = "away",  // what the file calls the away team
+  ball: BallName = "ball",  // what the file's team column calls the ball
   attacking: Team = :home,  // who attacks, until the first frame that says
   home_direction: Direction = :right,  // which way home plays, until the first frame that says
   home_color: TeamColor = colors.rgb(0xf0, 0x80, 0x28),  // as in CSS
   away_color: TeamColor = colors.rgb(0x18, 0x58, 0xc0),  // as in CSS
   size: PictureSize = 1200,  // a picture's longer side
-} where not home.equals_no_case_ascii(away), "--home and --away have to differ"
+}
+  where not home.equals_no_case_ascii(away), "--home and --away have to differ",
+    not ball.equals_no_case_ascii(home) and not ball.equals_no_case_ascii(away),
+    "--ball has to differ from both teams' names"
 
 pub Options is cli.Cli {
   tracking as "TRACKING"
@@ -49,6 +54,7 @@ pub Options is cli.Cli {
   run_off as "--run-off METERS"
   home as "--home NAME"
   away as "--away NAME"
+  ball as "--ball NAME"
   attacking as "--attacking SIDE"
   home_direction as "--home-direction WAY"
   home_color as "--home-color COLOR"
@@ -66,7 +72,7 @@ pub fn Options.grid(self) -> Grid { Grid { pitch: @pitch(), columns: @columns, r
 
 pub fn Options.ground(self) -> Ground { Ground { pitch: @pitch(), run_off: @run_off } }
 
-pub fn Options.team_names(self) -> TeamNames { TeamNames { home: @home, away: @away } }
+pub fn Options.team_names(self) -> TeamNames { TeamNames { home: @home, away: @away, ball: @ball } }
 
 pub fn Options.attack(self) -> Attack {
   Attack { team: @attacking, home_direction: @home_direction }

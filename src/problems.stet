@@ -13,6 +13,7 @@ pub type Problem =
   | no_team(id: Text)
   | unknown_team(name: Text, home: Text, away: Text)
   | repeated_id(id: Text, frame: Int, first_line: Size)
+  | second_ball(frame: Int, first_line: Size)
   | bad_direction(cell: Text)
   | contradiction(column: Text, frame: Int)
 
@@ -36,6 +37,8 @@ pub fn BadLine.message(self) -> Text {
       "team '{name}' is neither '{home}' nor '{away}' (--home and --away name the teams)"
     :repeated_id(id, frame, first_line) =>
       "player '{id}' appears twice in frame {frame}, first on line {first_line}"
+    :second_ball(frame, first_line) =>
+      "frame {frame} has a second ball, after the one on line {first_line}"
     :bad_direction(cell) => "home_direction has to be left or right, but it's '{cell}'"
     :contradiction(column, frame) => "{column} differs from an earlier line of frame {frame}"
   }

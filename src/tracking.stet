@@ -1,16 +1,20 @@
-// Tracking frames, and the rules for adding a player to one.
+// Tracking frames, and the rules for adding a player or the ball to one.
 import ./attack { Attack, Direction }
+import ./ball { Ball }
 import ./players { Player, Team }
 import ./problems { Problem }
 
 pub type FrameNumber = Int where it >= 0
 
-// What the input calls the two teams.
-pub data TeamNames { home: Text = "home", away: Text = "away" }
+pub type BallName = Text where not it.is_blank(), "can't be blank"
+
+// What the input's team column calls the two teams and the ball.
+pub data TeamNames { home: Text = "home", away: Text = "away", ball: BallName = "ball" }
 
 pub type Frame {
   pub readonly number: FrameNumber,
   pub readonly players: List<Player> = [],
+  pub readonly ball: Ball? = none,
   pub readonly attacking: Team? = none,
   pub readonly home_direction: Direction? = none,
 }
@@ -20,8 +24,12 @@ pub type Tracking {
   frames: Map<FrameNumber, Frame> = Map(),
   // The line on which each id first appears in each frame, even if that line was rejected.
   first_lines: Map<FrameNumber, Map<Text, Size>> = Map(),
+  // The same for each frame's ball row.
+  ball_lines: Map<FrameNumber, Size> = Map(),
 }
-  claim every number, frame in @frames { frame.number == number and frame.players.size > 0 }
+  claim every number, frame in @frames { frame.number == number }
+
+pub fn TeamNames.is_ball(self, name: Str) -> Bool { name.equals_no_case_ascii(@ball) }
 
 pub fn TeamNames.team_of(self, id: Str, name: Str) -> Team {
   claim if name.is_empty() { fails }
@@ -102,6 +110,16 @@ pub fn Tracking.add_player(edit self, number: FrameNumber, player: Player) {
   @frames.get_or_insert(number, Frame { number }).players.push(player)
 }
 
+pub fn Tracking.add_ball_line(edit self, number: FrameNumber, line: Size) {
+  if @ball_lines.get(number) is some(first_line) { fail Problem.second_ball(number, first_line) }
+  @ball_lines[number] = line
+}
+
+// Even a ball that the cameras lost makes a frame.
+pub fn Tracking.set_ball(edit self, number: FrameNumber, ball: Ball?) {
+  @frames.get_or_insert(number, Frame { number }).ball = ball
+}
+
 // Whether both are given, and aren't the same.
 pub spec fn differ<T: Exact + Equal>(first: T?, second: T?) -> Bool {
   first is some(one) and second is some(other) and one != other
@@ -131,7 +149,7 @@ pub fn Tracking.set_attack(
     }
   }
 
-  edit frame = @frames.get(number) else panic("a line's player is added first")
+  edit frame = @frames.get(number) else panic("a line's player or ball is added first")
   if disagree(frame.attacking, attacking) { fail Problem.contradiction("attacking", number) }
   if disagree(frame.home_direction, home_direction) {
     fail Problem.contradiction("home_direction", number)
@@ -153,7 +171,6 @@ pub fn Tracking.into_frames(take self) -> List<Frame> {
 
   claim every frame in result {
     identical(frame.players, @lineup(frame.number))
-      and frame.players.size > 0
       and frame.attacking == @attacking(frame.number)
       and frame.home_direction == @home_direction(frame.number)
   }

@@ -1,8 +1,10 @@
-// Reads tracking frames from CSV, which has a header and then a row for each player in each frame.
+// Reads tracking frames from CSV, which has a header and then a row for each player in each frame,
+// and perhaps one for its ball.
 part tracking_rows
 
 import csv
 import ./attack { Direction }
+import ./ball { Ball, BallCoordinate }
 import ./pitch { Ground, Vector }
 import ./players { Component, Coordinate, Player, Team }
 import ./problems { BadLine, Problem }
@@ -181,12 +183,16 @@ fn add_row(edit tracking: Tracking, row: sheet.Reader, names: TeamNames, ground:
 
   if not row.fits_header() { fail Problem.bad_csv(:wrong_cell_count) }
   number = frame_number(cell(row, "frame"))
-  id = cell(row, "id")
 
-  // The id comes first, so that a repeat is found even if the rest of this row is bad.
-  tracking.add_id(number, id, row.line())
+  // The row is noted before it's read, so that a repeat is found even if the rest of it is bad.
+  if names.is_ball(cell(row, "team")) {
+    tracking.add_ball_line(number, row.line())
+    tracking.set_ball(number, read_ball(row))
+  } else {
+    tracking.add_id(number, cell(row, "id"), row.line())
+    tracking.add_player(number, read_player(row, names, ground))
+  }
 
-  tracking.add_player(number, read_player(row, names, ground))
   tracking.set_attack(number, attacking(row, names), home_direction(row))
 }
 
@@ -203,6 +209,12 @@ fn read_player(row: sheet.Reader, names: TeamNames, ground: Ground) -> Player {
   }
 
   Player { team, x, y, vx, vy }
+}
+
+// Returns none if the cameras lost the ball.
+fn read_ball(row: sheet.Reader) -> Ball? {
+  if cell(row, "x").is_empty() and cell(row, "y").is_empty() { return none }
+  Ball { x: ball_coordinate(row, "x"), y: ball_coordinate(row, "y") }
 }
 
 fn cell(row: sheet.Reader, column: Str) -> Str {
@@ -223,6 +235,10 @@ fn float(row: sheet.Reader, column: Str) -> F64 {
 
 fn component(row: sheet.Reader, column: Str) -> Component {
   Component.of(float(row, column)) else fail Problem.bad_component(column, cell(row, column))
+}
+
+fn ball_coordinate(row: sheet.Reader, column: Str) -> BallCoordinate {
+  BallCoordinate.of(float(row, column)) else fail Problem.bad_component(column, cell(row, column))
 }
 
 // Returns none if the cell is blank, or there's no such column.

@@ -257,7 +257,7 @@ test "the lines after one with the wrong number of cells are still checked" {
 table Ending    | cells: Str          | is_good: Bool | fits_header: Bool {
   good          | ",home,0,0,0,0,,"   | true          | true
   no_team       | ",,0,0,0,0,,"       | false         | true
-  other_team    | ",ball,0,0,0,0,,"   | false         | true
+  other_team    | ",ref,0,0,0,0,,"    | false         | true
   bad_number    | ",home,0,NaN,0,0,," | false         | true
   off_pitch     | ",home,63,0,0,0,,"  | false         | true
   bad_attacker  | ",home,0,0,0,0,us," | false         | true
@@ -302,4 +302,58 @@ test "a player beyond the run-off is off the pitch, however near or far" {
 test "a player who's off the pitch says nothing about the attack" {
   rows = "1,9,home,0,45,0,0,home,left\n1,4,away,0,0,0,0,away,right"
   expect complaints(attack_header + rows).map(line => "{line.cut(':').0}") == ["line 2"]
+}
+
+test "the ball isn't a player, its id and velocity are ignored, and it never carries over" {
+  rows = """
+    1,9,ball,12,-4,8,1
+    1,9,home,0,0,0,0
+    2,9,home,0,0,0,0
+    3,9,home,0,0,0,0
+    3,9, BALL ,1000000,-1e6,fast,
+    4,,Ball, , ,NaN,NaN
+    """
+
+  frames = read(header + rows, TeamNames {}, usual)
+  expect frames.map(frame => (frame.number, frame.players.size)) == [(1, 1), (2, 1), (3, 1), (4, 0)]
+  expect frames.map(frame => frame.ball)
+    == [some(Ball { x: 12.0, y: -4.0 }), none, some(Ball { x: 1e6, y: -1e6 }), none]
+}
+
+test "a ball's x and y are both numbers within a million of 0, or both blank" {
+  bad = each("", "far", "NaN", "inf", "1000000.5", "-1000000.5")
+  (column, cells) = each(("x", "{bad},0"), ("y", "0,{bad}"))
+  expect complaints("{header}1,,ball,{cells},,", widest)
+    == ["line 2: {column} has to be a number from -1000000 to 1000000, but it's '{bad}'"]
+}
+
+test "a frame's second ball is a bad line, even if either is blank or bad" {
+  first = each("1,2,,,,", ",,,,,", "1,,,,,", "1,2,,,us,")
+  second = each("1,2,,,,", ",,,,,", "1,,,,,", "1,2,,,us,")
+  found = complaints("{attack_header}7,a,ball,{first}\n8,,ball,1,2,,,,\n7,b,ball,{second}")
+  expect found
+    == complaints("{attack_header}7,a,ball,{first}")
+      + ["line 4: frame 7 has a second ball, after the one on line 2"]
+}
+
+test "a ball's row may give the attack, even if the ball was lost" {
+  place = each("1,2", ",")
+  frames = read("{attack_header}1,,ball,{place},,,away,left", TeamNames {}, usual)
+  expect frames[0].attacking == :away and frames[0].home_direction == :left
+}
+
+test "a ball's row is held to the same attack as the others, and the ball can't attack" {
+  rows = """
+    1,9,home,0,0,0,0,home,
+    1,,ball,0,0,,,away,
+    2,,ball,0,0,,,ball,
+    3,,ball,0,,,,away,
+    3,9,home,0,0,0,0,home,
+    """
+
+  expect complaints(attack_header + rows) == [
+    "line 3: attacking differs from an earlier line of frame 1",
+    "line 4: team 'ball' is neither 'home' nor 'away' (--home and --away name the teams)",
+    "line 5: y has to be a number from -1000000 to 1000000, but it's ''",
+  ]
 }
