@@ -68,13 +68,14 @@ fn run(options: Options) {
   claim before io.write_stdout(_) { read_frames returned _ }
   claim Console.print never called
 
-  // Each frame is painted in turn, with its own players over their surface, and with the attack
-  // that the file last gave at or before it.
-  claim before picture.paint(surface, players, attack, _) {
+  // Each frame is painted in turn, with its own players and ball over their surface, and with the
+  // attack that the file last gave at or before it.
+  claim before picture.paint(surface, players, attack, _, ball) {
     at = picture.paint.calls.size
     last read_frames returned frames
       and at < frames.size
       and identical(players, frames[at].players)
+      and identical(ball, frames[at].ball)
       and is_last_said(attack, frames[..at + 1], options)
       and last Model.surface(_, modeled, _) returned made
       and identical(modeled, players)
@@ -99,7 +100,7 @@ fn run(options: Options) {
 
   claim before Tally.of(surface, threshold) {
     threshold == options.threshold
-      and last picture.paint(painted, _, _, _) returned _
+      and last picture.paint(painted, _, _, _, _) returned _
       and identical(painted, surface)
   }
 
@@ -144,7 +145,7 @@ fn run(options: Options) {
     players = frame.players
     surface = options.model().surface(players, options.grid())
     attack = frame.attack(fallback: attack)
-    canvas = picture.paint(surface, players, attack, options.style())
+    canvas = picture.paint(surface, players, attack, options.style(), frame.ball)
 
     // A picture can be made again, so it isn't worth waiting for the disk.
     io.save("{folder}/frame-{frame.number.zero_pad(6)}.ppm", canvas.to_ppm(), durable: false)

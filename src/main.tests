@@ -592,3 +592,13 @@ test "--ball names the ball instead, which frees its usual name for a team" with
     }
   })
 }
+
+test "a picture shows its own frame's ball" with scenarios {
+  with_tool(() => {
+    // A meter is 10 pixels, and the center spot is at (500, 250).
+    write_file("duel.csv", "{duel}\n1,,ball,-15,10,,\n")
+    expect run_command("duel.csv out --length 90 --width 40 --size 1000").exit_code == 0
+    expect color_at("out/frame-000001.ppm", 350, 150) == "ffffff"
+    expect color_at("out/frame-000002.ppm", 350, 150) == "f08028"
+  })
+}

@@ -1,6 +1,7 @@
-// Paints one frame: the blend of the team colors, the markings, and then the players.
+// Paints one frame: the blend of the team colors, the markings, the players and then the ball.
 import shading { Rgb, Vec2, gray, mix, srgb, vec2, white }
 import ./attack { Attack, Direction }
+import ./ball { Ball }
 import ./canvas { Canvas, even_mix, to_pixel }
 import ./control { Surface }
 import ./markings { Markings }
@@ -13,6 +14,7 @@ pub data Style { size: PictureSize, home_color: Rgb, away_color: Rgb }
 const surround = srgb(0x14201b)
 const chalk = gray(0.85)
 const ink = srgb(0x101418)
+const black = gray(0)
 
 // An arrow ends where its player would be after this long.
 const arrow_seconds = 1.0
@@ -30,8 +32,15 @@ fn Style.color_of(self, team: Team) -> Rgb {
 // Players and lines are sized in thousandths of the picture, so they look the same on any pitch.
 fn Style.thousandths(self, count: F32) -> F32 { count * F32(@size) / 1000 }
 
-pub fn paint(surface: Surface, players: [Player], attack: Attack, style: Style) -> Canvas {
-  // The markings, the players and the colors are all placed by a view that faces the attack.
+pub fn paint(
+  surface: Surface,
+  players: [Player],
+  attack: Attack,
+  style: Style,
+  ball: Ball? = none,
+) -> Canvas {
+  // The markings, the players, the ball and the colors are all placed by a view that faces the
+  // attack.
   spec is_rightward = (attack.team == :home) == (attack.home_direction == :right)
   spec direction = if is_rightward { Direction.right } else { :left }
   claim before View.to_picture(view, _) { view.is_facing(direction) }
@@ -42,6 +51,7 @@ pub fn paint(surface: Surface, players: [Player], attack: Attack, style: Style) 
   draw_markings(edit canvas, surface.grid.pitch, view, style)
   draw_attack_arrow(edit canvas, attack.team, style)
   draw_players(edit canvas, players, view, style)
+  if ball is some(seen) { draw_ball(edit canvas, seen, view, style) }
   canvas
 }
 
@@ -123,4 +133,10 @@ fn draw_players(edit canvas: Canvas, players: [Player], view: View, style: Style
     canvas.disc(center, style.thousandths(8.3), white)
     canvas.disc(center, style.thousandths(6.3), style.color_of(player.team))
   }
+}
+
+fn draw_ball(edit canvas: Canvas, ball: Ball, view: View, style: Style) {
+  center = view.to_picture(ball.place())
+  canvas.disc(center, style.thousandths(5.8), black)
+  canvas.disc(center, style.thousandths(4), white)
 }

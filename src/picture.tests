@@ -11,9 +11,14 @@ const home_to_right = Attack { team: :home, home_direction: :right }
 
 fn standing(team: Team, x: F64, y: F64) -> Player { Player { team, x, y, vx: 0.0, vy: 0.0 } }
 
-fn painted(players: [Player], attack: Attack, size: PictureSize = 1000) -> Canvas {
+fn painted(
+  players: [Player],
+  attack: Attack,
+  size: PictureSize = 1000,
+  ball: Ball? = none,
+) -> Canvas {
   model = Model { reaction_time: 0.7, top_speed: 5.0, sharpness: 4.0 }
-  paint(model.surface(players, meter_grid), players, attack, Style { ..red_and_blue, size })
+  paint(model.surface(players, meter_grid), players, attack, Style { ..red_and_blue, size }, ball)
 }
 
 test "the colors are blended by probability, and only on the pitch" {
@@ -62,10 +67,15 @@ test "the same play at the other end of the pitch gives the same picture" {
   for index, byte in first { expect (Int(byte) - Int(second[index])).abs() <= 1 }
 }
 
-test "any player can be drawn on any pitch" (pitch: Pitch, player: Player, attack: Attack) {
+test "any player and ball can be drawn on any pitch" (
+  pitch: Pitch,
+  player: Player,
+  ball: Ball?,
+  attack: Attack,
+) {
   model = Model { reaction_time: 0.7, top_speed: 5.0, sharpness: 4.0 }
   surface = model.surface([player], Grid { pitch, columns: 3, rows: 1 })
-  canvas = paint(surface, [player], attack, Style { ..red_and_blue, size: 100 })
+  canvas = paint(surface, [player], attack, Style { ..red_and_blue, size: 100 }, ball)
   expect max(canvas.width, canvas.height) == 100
 }
 
@@ -168,4 +178,25 @@ fn plain_chance(surface: Surface, x: F64, y: F64) -> F64 {
   }
 
   total / weights
+}
+
+test "the ball is a small white disc with a black rim, on top of a player, and turns with them" {
+  attack = Attack { team: each(Team.all), home_direction: each(:left, :right) }
+  ahead = if (attack.team == :home) == (attack.home_direction == :right) { 1.0 } else { -1.0 }
+
+  // In the picture, both are at (1200, 300), at twice the usual size.
+  players = [standing(:home, 10.0 * ahead, 20.0 * ahead)]
+  canvas = painted(players, attack, 2000, Ball { x: 10.0 * ahead, y: 20.0 * ahead })
+  expect canvas.pixel(1200, 300) == [255, 255, 255] and canvas.pixel(1200, 294) == [255, 255, 255]
+  expect canvas.pixel(1209, 300) == [0, 0, 0] and canvas.pixel(1200, 290) == [0, 0, 0]
+
+  // The player's rings show around it.
+  expect canvas.pixel(1214, 300) == to_pixel(white) and canvas.pixel(1217, 300) == to_pixel(ink)
+}
+
+test "a ball that's off the pitch is drawn, if it's inside the picture" {
+  expect painted([], home_to_right, ball: Ball { x: 0.0, y: -33.0 }).pixel(500, 680)
+    == to_pixel(white)
+  expect painted([], home_to_right, 100, Ball { x: 1e6, y: -1e6 }).to_ppm()
+    == painted([], home_to_right, 100).to_ppm()
 }
