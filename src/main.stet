@@ -5,6 +5,7 @@ import io
 import system
 import ./attack { Attack }
 import ./control { Model }
+import ./offside
 import ./options { Options }
 import ./picture
 import ./report
@@ -107,7 +108,7 @@ fn run(options: Options) {
   // The table has a row for each frame in turn, and then one for them all. In each, the counts add
   // up to the number of points.
   spec points = options.columns * options.rows
-  claim before report.row(label, tally) {
+  claim before report.row(label, tally, _, _) {
     row = report.row.calls.size
     cells = tally.home + tally.away + tally.contested
     last read_frames returned frames
@@ -133,8 +134,8 @@ fn run(options: Options) {
   folder = options.folder.path()
   io.make_folders(folder)
 
-  print_line(report.header())
-  var overall = Tally {}, attack = options.attack()
+  print_line(report.header(options.offside))
+  var overall = Tally {}, overall_offside: Size? = none, attack = options.attack()
   for done, frame in frames {
     invariant picture.paint.calls.size == done
     invariant io.save.calls.size == done and io.save never failed
@@ -143,19 +144,27 @@ fn run(options: Options) {
     invariant is_last_said(attack, frames[..done], options)
 
     players = frame.players
-    surface = options.model().surface(players, options.grid())
     attack = frame.attack(fallback: attack)
+    verdict = if options.offside {
+      offside.judge(players, frame.ball, attack, options.pitch())
+    } else {
+      none
+    }
+
+    surface = options.model().surface(verdict?.onside else players, options.grid())
     canvas = picture.paint(surface, players, attack, options.style(), frame.ball)
 
     // A picture can be made again, so it isn't worth waiting for the disk.
     io.save("{folder}/frame-{frame.number.zero_pad(6)}.ppm", canvas.to_ppm(), durable: false)
 
     tally = Tally.of(surface, options.threshold)
-    print_line(report.row("{frame.number}", tally))
+    left_out = verdict?.offside.size
+    print_line(report.row("{frame.number}", tally, left_out, options.offside))
     overall = overall.plus(tally)
+    if left_out is some(count) { overall_offside = (overall_offside else 0) + count }
   }
 
-  print_line(report.row("all", overall))
+  print_line(report.row("all", overall, overall_offside, options.offside))
 }
 
 fn complain(message: Str) { Log.line("pitch-control: {system.unquoted_line(message)}") }

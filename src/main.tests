@@ -283,7 +283,7 @@ test "the command gives what its parts give, whatever the options" (
 
   with_tool(() => {
     result = run_command(arguments, input: input)
-    var expected: List<Text> = [report.header()]
+    var expected: List<Text> = [report.header(shows_offside: false)]
     var home = 0, away = 0, points = 0
     for number in 1..=4 {
       players = rows.filter(row => row.frame == number).map(row => row.player())
@@ -309,7 +309,12 @@ test "the command gives what its parts give, whatever the options" (
 }
 
 fn plain_row(label: Str, home: Size, away: Size, points: Size) -> Text {
-  report.row(label, Tally { home, away, contested: points - home - away })
+  report.row(
+    label,
+    Tally { home, away, contested: points - home - away },
+    none,
+    shows_offside: false,
+  )
 }
 
 const header: Text = "frame,id,team,x,y,vx,vy\n"
@@ -600,5 +605,167 @@ test "a picture shows its own frame's ball" with scenarios {
     expect run_command("duel.csv out --length 90 --width 40 --size 1000").exit_code == 0
     expect color_at("out/frame-000001.ppm", 350, 150) == "ffffff"
     expect color_at("out/frame-000002.ppm", 350, 150) == "f08028"
+  })
+}
+
+// The rows of the table that --offside prints, below its header.
+fn offside_rows(input: Str, flags: Str = "") -> List<Text> {
+  result = run_command("- out --offside --size 200 {flags}", input: input)
+  expect result.exit_code == 0 and result.stderr == ""
+  lines = result.stdout.lines().map(line => "{line}")
+  expect lines[0]
+    == "  frame     home     away  contested  home_cells  away_cells  contested_cells  offside"
+  copy lines[1..]
+}
+
+test "--offside leaves out attackers beyond the line, and counts them" with scenarios {
+  input = """
+    frame,id,team,x,y,vx,vy
+    0,9,home,38,5,6,-2
+    0,10,home,11,-5,6,1
+    0,21,away,47,0,0,0
+    0,25,away,25,5,4,-1
+    0,,ball,12,-4,,
+    1,9,home,25,-12,6,0
+    1,7,home,25.01,20,-6,0
+    1,10,home,11,-5,6,1
+    1,21,away,47,0,0,0
+    1,25,away,25,5,4,-1
+    1,,ball,12,-4,,
+    2,9,home,38,5,6,-2
+    2,7,home,38.5,20,0,0
+    2,10,home,11,-5,6,1
+    2,21,away,47,0,0,0
+    2,25,away,25,5,4,-1
+    2,,ball,38,-20,,
+    3,9,home,0,10,6,0
+    3,7,home,-3,-20,6,0
+    3,11,home,0.5,25,0,0
+    3,21,away,47,0,0,0
+    3,25,away,-10,5,4,-1
+    3,,ball,-20,0,,
+    4,9,home,28,-12,0,0
+    4,21,away,30,0,0,0
+    4,25,away,30,10,0,0
+    4,26,away,20,0,0,0
+    4,,ball,12,-4,,
+    """
+
+  with_tool(() => {
+    expect offside_rows(input) == [
+      "      0    68.7%    30.0%       1.3%        4904        2141               95        1",
+      "      1    74.8%    23.8%       1.4%        5344        1702               94        1",
+      "      2    76.0%    21.4%       2.6%        5425        1528              187        1",
+      "      3    41.6%    56.1%       2.3%        2973        4007              160        1",
+      "      4    17.9%    80.3%       1.8%        1281        5734              125        0",
+      "    all    55.8%    42.3%       1.9%       19927       15112              661        4",
+    ]
+  })
+}
+
+test "offside is judged by the attack that the frame's picture uses" with scenarios {
+  var input = "frame,id,team,x,y,vx,vy,attacking,home_direction\n"
+  for (frame, attack) in [(3, ","), (0, ","), (2, ",left"), (1, "away,"), (4, "home,")] {
+    for player in [
+      "1,home,-47,0", "5,home,-25,5", "9,home,38,5", "21,away,47,0", "25,away,25,-5",
+      "29,away,-38,-10",
+    ] {
+      input.add("{frame},{player},0,0,,\n")
+    }
+
+    input.add("{frame},,ball,0,0,,,{attack}\n")
+  }
+
+  with_tool(() => {
+    expect offside_rows(input) == [
+      "      0    33.6%    65.1%       1.3%        2399        4648               93        1",
+      "      1    64.1%    34.0%       1.9%        4574        2428              138        1",
+      "      2    82.9%    15.9%       1.2%        5921        1134               85        2",
+      "      3    82.9%    15.9%       1.2%        5921        1134               85        2",
+      "      4    14.4%    84.2%       1.4%        1025        6013              102        2",
+      "    all    55.6%    43.0%       1.4%       19840       15357              503        8",
+    ]
+  })
+}
+
+test "an attacker on the ball is onside, and one past the goal line is level with it"
+    with scenarios {
+  input = """
+    frame,id,team,x,y,vx,vy
+    0,9,home,38,5,6,0
+    0,21,away,47,0,0,0
+    0,25,away,25,5,4,-1
+    0,,ball,36,5,,
+    1,9,home,38,5,6,0
+    1,21,away,47,0,0,0
+    1,25,away,25,5,4,-1
+    1,,ball,36.5,3.5,,
+    2,9,home,56,10,0,0
+    2,21,away,52.5,0,0,0
+    2,25,away,53,-10,0,0
+    2,,ball,40,0,,
+    3,9,home,54,10,0,0
+    3,21,away,47,0,0,0
+    3,25,away,25,5,4,-1
+    3,,ball,52.5,34,,
+    4,9,home,54,10,0,0
+    4,10,home,11,-5,6,1
+    4,21,away,47,0,0,0
+    4,25,away,25,5,4,-1
+    4,,ball,40,-34,,
+    """
+
+  with_tool(() => {
+    expect offside_rows(input) == [
+      "      0     7.8%    91.3%       0.9%         557        6521               62        0",
+      "      1     0.0%   100.0%       0.0%           0        7140                0        1",
+      "      2    13.8%    80.8%       5.4%         988        5772              380        0",
+      "      3     5.2%    94.5%       0.3%         368        6744               28        0",
+      "      4    68.7%    30.0%       1.3%        4904        2141               95        1",
+      "    all    19.1%    79.3%       1.6%        6817       28318              565        2",
+    ]
+  })
+}
+
+test "a frame with no ball on the pitch, or with one defender, isn't judged" with scenarios {
+  input = "{header}{breakaway(0)}0,,ball,12,-34.5,,\n{breakaway(1)}{breakaway(2)}2,,ball,,,,\n"
+    + "3,9,home,38,5,6,-2\n3,10,home,11,-5,6,1\n3,25,away,25,5,4,-1\n3,,ball,12,-4,,\n"
+
+  with_tool(() => {
+    expect offside_rows(input) == [
+      "      0    76.0%    21.4%       2.6%        5425        1528              187        -",
+      "      1    76.0%    21.4%       2.6%        5425        1528              187        -",
+      "      2    76.0%    21.4%       2.6%        5425        1528              187        -",
+      "      3    85.0%    13.1%       1.9%        6072         932              136        -",
+      "    all    78.2%    19.3%       2.5%       22347        5516              697        -",
+    ]
+  })
+}
+
+test "the all row sums the frames that were judged, whatever the names" with scenarios {
+  rows = "{breakaway(0)}0,0,FOOTBALL,12,-4,8,1\n{breakaway(1)}"
+  input = header + rows.replace("home", "Leeds").replace("away", "Hull")
+  with_tool(() => {
+    expect offside_rows(input, "--ball football --home Leeds --away Hull") == [
+      "      0    68.7%    30.0%       1.3%        4904        2141               95        1",
+      "      1    76.0%    21.4%       2.6%        5425        1528              187        -",
+      "    all    72.3%    25.7%       2.0%       10329        3669              282        1",
+    ]
+  })
+}
+
+test "an offside player's row is still checked, and may still give the attack" with scenarios {
+  rows = """
+    frame,id,team,x,y,vx,vy,attacking
+    0,1,home,-47,0,0,0,
+    0,5,home,-25,5,0,0,
+    0,,ball,0,0,,,
+    """
+
+  with_tool(() => {
+    expect offside_rows("{rows}\n0,29,away,-38,0,0,0,away")[0]
+      == "      0   100.0%     0.0%       0.0%        7140           0                0        1"
+    expect run_command("- out --offside", input: "{rows}\n0,29,away,-63,0,0,0,away").stderr
+      .starts_with("pitch-control: line 5: player '29' is off the pitch")
   })
 }

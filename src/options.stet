@@ -18,6 +18,10 @@ type TeamColor = Color where it.alpha() == 255, "can't be transparent"
 // Positions are meters from the center spot. A file with a player beyond the run-off is refused.
 // A frame with no attacking or home_direction keeps that of the nearest earlier frame that has one.
 // A frame may have one row for the ball, whose x and y are both blank if the cameras lost it.
+// With --offside, a frame is judged if its ball is on the pitch and it has two or more defenders.
+// An attacker is then offside if they're beyond the halfway line, the ball and the second-last
+// defender, and over 2 meters from the ball. Level is onside, and past the goal line is level with
+// it. The table's last column counts the offside players, or has - if the frame wasn't judged.
 pub data Options {
   tracking: cli.FileOrDash,  // a UTF-8 CSV file with the columns frame, id, team, x, y, vx and vy
   folder: cli.File,  // where to write a PPM picture of each frame
@@ -25,6 +29,7 @@ pub data Options {
   top_speed: Speed = 5.0,  // how fast a player then runs, in meters a second
   sharpness: Sharpness = 4.0,  // the log odds that each second's lead is worth
   threshold: Threshold = 0.6,  // a team controls a cell if its probability is above this
+  offside: Bool,  // leave offside players out of the probabilities
   length: Side = 105.0,  // the pitch's length
   width: Side = 68.0,  // the pitch's width
   run_off: RunOff = 10.0,  // how far beyond the lines a player may stand, up to 1000000
@@ -66,7 +71,7 @@ pub fn Options.model(self) -> Model {
   Model { reaction_time: @reaction_time, top_speed: @top_speed, sharpness: @sharpness }
 }
 
-fn Options.pitch(self) -> Pitch { Pitch { length: @length, width: @width } }
+pub fn Options.pitch(self) -> Pitch { Pitch { length: @length, width: @width } }
 
 pub fn Options.grid(self) -> Grid { Grid { pitch: @pitch(), columns: @columns, rows: @rows } }
 
