@@ -40,7 +40,7 @@ None.
 - The flip is a half turn and not a mirror image, so a left winger stays on the attack's left.
 - A player's disc covers the arrow of one who's barely moving: under about 1 meter a second, on a full-size pitch.
 - A ball that's off the pitch is drawn too, if it's inside the picture.
-- The offside line is yellow with a dark edge. It's drawn over any marking that it falls on. A cross lies over every player's disc, and under the ball.
+- The offside line is yellow with a dark edge. It's drawn over any marking that it falls on. A cross lies over every player's disc, and under the ball. It stops shrinking in pictures under about 350 pixels, where it hides most of its disc.
 - Colors are interpolated between grid points. On a pitch under 90 by 45 meters, the markings shrink to fit.
 - The folder needn't be empty. A picture replaces any file of the same name, even the tracking file. Other files in the folder stay, including an earlier run's pictures.
 - To keep the arithmetic sound, numbers have wide ranges: velocities within a million of 0, sides from 1 to 1,000 meters, up to 10,000 columns and rows, a reaction time up to 1,000 seconds, a top speed from 0.001 to 1,000, and pictures from 100 to 10,000 pixels.

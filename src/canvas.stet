@@ -63,6 +63,22 @@ pub fn Canvas.disc(edit self, center: Vec2, radius: F32, color: Rgb) {
   @stroke(center, center, radius, color)
 }
 
+// Dashes and gaps are all as long as each other, and about `dash` long. There's a dash at each end.
+pub fn Canvas.dashes(edit self, start: Vec2, end: Vec2, radius: F32, dash: F32, color: Rgb) {
+  gaps = ((end - start).length() / (2 * dash)).to_int_clamped(1)
+  step = (end - start) / F32(2 * gaps + 1)
+  for at in 0..=gaps {
+    @stroke(start + step * F32(2 * at), start + step * F32(2 * at + 1), radius, color)
+  }
+}
+
+// An X, whose ends are `reach` from its center along each axis.
+pub fn Canvas.cross(edit self, center: Vec2, reach: F32, radius: F32, color: Rgb) {
+  for arm in [vec2(reach, reach), vec2(reach, -reach)] {
+    @stroke(center - arm, center + arm, radius, color)
+  }
+}
+
 // The head's two barbs are `head` long, or as long as the arrow if that's shorter.
 pub fn Canvas.arrow(edit self, tail: Vec2, tip: Vec2, radius: F32, head: F32, color: Rgb) {
   back = (tail - tip).normalize_or_zero() * min(head, (tail - tip).length())

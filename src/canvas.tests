@@ -53,3 +53,10 @@ test "an arrow's head is no longer than the arrow" {
   canvas.arrow(vec2(16.5, 3.5), vec2(18.5, 3.5), 0.5, 12, white)
   for line in sketch(canvas) { expect line.starts_with("...............") }
 }
+
+test "a dashed line has a dash at each end, however short it is" {
+  var canvas = blank(21, 2)
+  canvas.dashes(vec2(0.5, 0.5), vec2(20.5, 0.5), 0.5, 4, white)
+  canvas.dashes(vec2(0.5, 1.5), vec2(6.5, 1.5), 0.5, 40, white)
+  expect sketch(canvas) == ["#####...#####...#####", "###.###.............."]
+}

@@ -71,7 +71,7 @@ fn run(options: Options) {
 
   // Each frame is painted in turn, with its own players and ball over their surface, and with the
   // attack that the file last gave at or before it.
-  claim before picture.paint(surface, players, attack, _, ball) {
+  claim before picture.paint(surface, players, attack, _, ball, _) {
     at = picture.paint.calls.size
     last read_frames returned frames
       and at < frames.size
@@ -101,7 +101,7 @@ fn run(options: Options) {
 
   claim before Tally.of(surface, threshold) {
     threshold == options.threshold
-      and last picture.paint(painted, _, _, _, _) returned _
+      and last picture.paint(painted, _, _, _, _, _) returned _
       and identical(painted, surface)
   }
 
@@ -152,7 +152,7 @@ fn run(options: Options) {
     }
 
     surface = options.model().surface(verdict?.onside else players, options.grid())
-    canvas = picture.paint(surface, players, attack, options.style(), frame.ball)
+    canvas = picture.paint(surface, players, attack, options.style(), frame.ball, verdict)
 
     // A picture can be made again, so it isn't worth waiting for the disk.
     io.save("{folder}/frame-{frame.number.zero_pad(6)}.ppm", canvas.to_ppm(), durable: false)

@@ -3,6 +3,7 @@ import codec
 import shading { srgb }
 import server/scenarios { CommandResult, read_file_bytes, run_command, write_file }
 import ./attack { Direction }
+import ./ball { Ball }
 import ./control { Model }
 import ./picture { Style }
 import ./pitch { Grid, Pitch }
@@ -768,4 +769,45 @@ test "an offside player's row is still checked, and may still give the attack" w
     expect run_command("- out --offside", input: "{rows}\n0,29,away,-63,0,0,0,away").stderr
       .starts_with("pitch-control: line 5: player '29' is off the pitch")
   })
+}
+
+type Players = List<Row> where 4 <= it.size <= 10
+
+// The offside module's tests say who's offside. This one says what the command makes of that.
+test "with --offside, the colors and counts are as if the offside players weren't there" (
+  rows: Players,
+  ball_x: Near,
+  attack: Attack,
+) with scenarios {
+  arguments = "- out --length 70 --width 80 --columns 7 --rows 5 --size 100"
+    + " --attacking {attack.team.name} --home-direction {attack.home_direction.name}"
+  grid = Grid { pitch: Pitch { length: 70.0, width: 80.0 }, columns: 7, rows: 5 }
+  model = Model { reaction_time: 0.7, top_speed: 5.0, sharpness: 4.0 }
+  style = Style { size: 100, home_color: srgb(0xf08028), away_color: srgb(0x1858c0) }
+
+  players = rows.map(row => row.player())
+  ball = Ball { x: F64(ball_x), y: 3.0 }
+  verdict = offside.judge(players, ball, attack, grid.pitch)
+  onside = verdict?.onside else players
+  left_out: Text = if verdict is some(judged) { "{judged.offside.size}" } else { "-" }
+
+  with_tool(() => {
+    without = overall_cells(arguments, one_frame(onside))
+    input = one_frame(players) + "0,,ball,{ball_x},3,,\n"
+    expect overall_cells("{arguments} --offside", input) == "{without} {left_out}"
+    expect picture_of(0)
+      == picture.paint(model.surface(onside, grid), players, attack, style, ball, verdict).to_ppm()
+
+    // Without the flag, the ball is only drawn.
+    everyone = overall_cells(arguments, one_frame(players))
+    expect overall_cells(arguments, input) == everyone
+    expect picture_of(0)
+      == picture.paint(model.surface(players, grid), players, attack, style, ball).to_ppm()
+  })
+}
+
+fn one_frame(players: [Player]) -> Text {
+  var text = header
+  for id, p in players { text.add("0,{id},{p.team.name},{p.x},{p.y},{p.vx},{p.vy}\n") }
+  text
 }

@@ -1,10 +1,12 @@
-// Paints one frame: the blend of the team colors, the markings, the players and then the ball.
+// Paints one frame: the blend of the team colors, the markings, the offside line, the players and
+// then the ball.
 import shading { Rgb, Vec2, gray, mix, srgb, vec2, white }
 import ./attack { Attack, Direction }
 import ./ball { Ball }
 import ./canvas { Canvas, even_mix, to_pixel }
 import ./control { Surface }
 import ./markings { Markings }
+import ./offside { Verdict }
 import ./pitch { Grid, Pitch, Vector }
 import ./players { Player, Team }
 import ./view { PictureSize, View, margin_share }
@@ -15,9 +17,13 @@ const surround = srgb(0x14201b)
 const chalk = gray(0.85)
 const ink = srgb(0x101418)
 const black = gray(0)
+const flag_yellow = srgb(0xffe600)
 
 // An arrow ends where its player would be after this long.
 const arrow_seconds = 1.0
+
+// A cross stops shrinking when a thousandth of the picture is this many pixels, or it would fade.
+const smallest_cross_unit: F32 = 0.35
 
 // Converting to sRGB is too slow to do for each pixel, so the blend is worked out in steps.
 const blend_steps = 1024
@@ -38,6 +44,7 @@ pub fn paint(
   attack: Attack,
   style: Style,
   ball: Ball? = none,
+  verdict: Verdict? = none,
 ) -> Canvas {
   // The markings, the players, the ball and the colors are all placed by a view that faces the
   // attack.
@@ -50,7 +57,11 @@ pub fn paint(
   var canvas = blend_colors(surface, view, style)
   draw_markings(edit canvas, surface.grid.pitch, view, style)
   draw_attack_arrow(edit canvas, attack.team, style)
-  draw_players(edit canvas, players, view, style)
+  if verdict is some(judged) {
+    draw_offside_line(edit canvas, judged.line_x, surface.grid.pitch, view, style)
+  }
+
+  draw_players(edit canvas, players, verdict?.offside else [], view, style)
   if ball is some(seen) { draw_ball(edit canvas, seen, view, style) }
   canvas
 }
@@ -109,6 +120,14 @@ fn draw_markings(edit canvas: Canvas, pitch: Pitch, view: View, style: Style) {
   }
 }
 
+// The dark edge keeps it clear on a marking, or on a team whose color is yellow.
+fn draw_offside_line(edit canvas: Canvas, x: F64, pitch: Pitch, view: View, style: Style) {
+  start = view.to_picture(Vector { x, y: -pitch.width / 2.0 })
+  end = view.to_picture(Vector { x, y: pitch.width / 2.0 })
+  canvas.dashes(start, end, style.thousandths(2.3), style.thousandths(16), ink)
+  canvas.dashes(start, end, style.thousandths(1.4), style.thousandths(16), flag_yellow)
+}
+
 // An arrow in the top margin, whose color shows who is attacking.
 fn draw_attack_arrow(edit canvas: Canvas, team: Team, style: Style) {
   middle = vec2(F32(canvas.width) / 2, F32(style.size) * F32(margin_share) / 2)
@@ -118,8 +137,19 @@ fn draw_attack_arrow(edit canvas: Canvas, team: Team, style: Style) {
 }
 
 // A player often stands on their own color, so each has a dark ring and a white one. All the arrows
-// go first, so that none hides a player.
-fn draw_players(edit canvas: Canvas, players: [Player], view: View, style: Style) {
+// go first, so that none hides a player. A cross has a white edge, for dark team colors, which goes
+// under the disc so that the disc keeps its color.
+fn draw_players(
+  edit canvas: Canvas,
+  players: [Player],
+  offside: [Player],
+  view: View,
+  style: Style,
+) {
+  crosses = offside.map(player => view.to_picture(player.position_after(0.0)))
+  unit = max(style.thousandths(1), smallest_cross_unit)
+  for center in crosses { canvas.cross(center, 11 * unit, 2.8 * unit, white) }
+
   for player in players {
     tail = view.to_picture(player.position_after(0.0))
     tip = view.to_picture(player.position_after(arrow_seconds))
@@ -133,6 +163,8 @@ fn draw_players(edit canvas: Canvas, players: [Player], view: View, style: Style
     canvas.disc(center, style.thousandths(8.3), white)
     canvas.disc(center, style.thousandths(6.3), style.color_of(player.team))
   }
+
+  for center in crosses { canvas.cross(center, 11 * unit, 1.8 * unit, black) }
 }
 
 fn draw_ball(edit canvas: Canvas, ball: Ball, view: View, style: Style) {

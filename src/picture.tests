@@ -16,9 +16,17 @@ fn painted(
   attack: Attack,
   size: PictureSize = 1000,
   ball: Ball? = none,
+  verdict: Verdict? = none,
 ) -> Canvas {
   model = Model { reaction_time: 0.7, top_speed: 5.0, sharpness: 4.0 }
-  paint(model.surface(players, meter_grid), players, attack, Style { ..red_and_blue, size }, ball)
+  paint(
+    model.surface(players, meter_grid),
+    players,
+    attack,
+    Style { ..red_and_blue, size },
+    ball,
+    verdict,
+  )
 }
 
 test "the colors are blended by probability, and only on the pitch" {
@@ -75,7 +83,8 @@ test "any player and ball can be drawn on any pitch" (
 ) {
   model = Model { reaction_time: 0.7, top_speed: 5.0, sharpness: 4.0 }
   surface = model.surface([player], Grid { pitch, columns: 3, rows: 1 })
-  canvas = paint(surface, [player], attack, Style { ..red_and_blue, size: 100 }, ball)
+  verdict = Verdict { line_x: pitch.length / 2.0, onside: [], offside: [player] }
+  canvas = paint(surface, [player], attack, Style { ..red_and_blue, size: 100 }, ball, verdict)
   expect max(canvas.width, canvas.height) == 100
 }
 
@@ -199,4 +208,46 @@ test "a ball that's off the pitch is drawn, if it's inside the picture" {
     == to_pixel(white)
   expect painted([], home_to_right, 100, Ball { x: 1e6, y: -1e6 }).to_ppm()
     == painted([], home_to_right, 100).to_ppm()
+}
+
+test "the offside line is dashed from touchline to touchline, even on a marking, and turns" {
+  attack = Attack { team: each(Team.all), home_direction: each(:left, :right) }
+  ahead = if (attack.team == :home) == (attack.home_direction == :right) { 1.0 } else { -1.0 }
+  (depth, column) = each((0.0, 500), (20.0, 700), (45.0, 950))
+  canvas = painted([], attack, verdict: Verdict { line_x: depth * ahead, onside: [], offside: [] })
+
+  // The touchlines are along rows 50 and 650.
+  rows = List
+    .filled_by(canvas.height, row => row)
+    .filter(row => canvas.pixel(column, row) == to_pixel(flag_yellow))
+  expect rows.first() == 49 and rows.last() == 650
+  expect rows.count(row => not rows.has(row - 1)) == 19
+}
+
+test "an offside player keeps their disc and arrow under a black cross, and is over the line" {
+  attack = Attack { team: :home, home_direction: each(:left, :right) }
+  ahead = if attack.home_direction == :right { 1.0 } else { -1.0 }
+
+  // In the picture, at twice the usual size, they run from (1200, 700) to (1360, 700). The line
+  // goes through the middle of both players, and has a dash at each.
+  runner = Player { team: :home, x: 10.0 * ahead, y: 0.0, vx: 8.0 * ahead, vy: 0.0 }
+  defender = standing(:away, 10.0 * ahead, 6.5 * ahead)
+  verdict = Verdict { line_x: 10.0 * ahead, onside: [defender], offside: [runner] }
+  canvas = painted([runner, defender], attack, 2000, verdict: verdict)
+  for (right, down) in [(0, 0), (18, 18), (18, -18), (-18, 18), (-18, -18)] {
+    expect canvas.pixel(1200 + right, 700 + down) == [0, 0, 0]
+    expect canvas.pixel(1200 + right, 570 + down) != [0, 0, 0]
+  }
+
+  expect canvas.pixel(1200, 690) == red and canvas.pixel(1200, 685) == to_pixel(white)
+  expect canvas.pixel(1355, 700) == to_pixel(white)
+  expect canvas.pixel(1200, 570) == blue
+}
+
+test "a cross is still black in the smallest picture" {
+  // A meter is one pixel, and the player is in the middle of pixel (70, 19).
+  players = [standing(:home, 20.5, 15.5)]
+  verdict = Verdict { line_x: 0.0, onside: [], offside: players }
+  canvas = painted(players, home_to_right, 100, verdict: verdict)
+  expect canvas.pixel(70 + each(-3, 3), 19 + each(-3, 3)) == [0, 0, 0]
 }
