@@ -13,7 +13,7 @@ Shows which team would win a loose ball at each point of a football pitch. It re
     all    61.0%    31.3%       7.7%       13076        6698             1646
 ```
 
-The pictures are named by frame, as in frame-000025.ppm. Home is orange and away is blue, and they blend to gray where the chances are even. A player's arrow ends where they'd be in a second. The attacking team plays left to right, and the arrow above the pitch has its color.
+The pictures are named by frame, as in frame-000025.ppm. Home is orange and away is blue, and they blend to gray where the chances are even. A player's arrow ends where they'd be in a second. The attacking team plays left to right, and the arrow above the pitch has its color. The ball is a small white disc with a black rim, on top of the players.
 
 ## The model
 A player keeps their velocity for the reaction time, and then runs straight to the point at top speed. A team's time is that of its quickest player. A team that arrives `lead` seconds sooner wins the ball with the probability `1 / (1 + exp(-sharpness * lead))`. It controls a cell if its probability at the center is above the threshold, and a cell that neither team controls is contested.
@@ -22,18 +22,44 @@ A player keeps their velocity for the reaction time, and then runs straight to t
 
 The defaults are 0.7 seconds, 5 meters a second, 4 and 0.6. `--help` lists the options for the pitch (105 by 68 meters), the grid (105 by 68 cells), the colors and the picture's size.
 
+## Offside
+A striker who can't be passed to shouldn't win space. `--offside` leaves offside players out, so the probabilities, colors and counts are just as if they weren't there. Their rows are still checked, and may still give the attack.
+
+    tmp/main examples/offside.csv out/offside --offside
+
+```
+  frame     home     away  contested  home_cells  away_cells  contested_cells  offside
+      0    56.4%    36.5%       7.1%        4024        2608              508        0
+     25    61.6%    30.0%       8.4%        4399        2145              596        1
+     50    65.5%    27.4%       7.1%        4679        1956              505        -
+    all    61.2%    31.3%       7.5%       13102        6709             1609        1
+```
+
+Home's 9 is offside in frame 25, and the cameras lose the ball in frame 50. The last column has the number of offside players, or `-` if the frame wasn't judged. The `all` row has the sum, or `-` if no frame was.
+
+A frame is *judged* if its ball is on the pitch, lines included, and it has at least two defenders. In any other frame nobody is offside. The attackers and their direction are those of the frame's picture, and the other team defends. Positions are measured along the pitch, towards the goal that's attacked, and velocities don't matter.
+
+- A player beyond that goal line counts as level with it.
+- The offside line is the furthest forward of the halfway line, the ball and the second-last defender. Two defenders who are level count as two.
+- An attacker strictly beyond the line is offside. Level is onside.
+- But an attacker who really stands 2 meters or less from the ball, in a straight line, is on the ball, and is never offside.
+
+A judged frame's picture shows the line in yellow dashes, from touchline to touchline. An offside player keeps their disc and arrow, and is marked with a black cross.
+
 ## The input
-A CSV file, or `-` for standard input, with a row for each player in each frame.
+A CSV file, or `-` for standard input, with a row for each player in each frame, and perhaps one for the ball.
 
 | Column | Holds |
 |-|-|
 | `frame` | a whole number, 0 or more |
 | `id` | any text that's unique within the frame |
-| `team` | `home` or `away`, or the names that you give to `--home` and `--away` |
+| `team` | `home` or `away`, or the names that you give to `--home` and `--away`, or else `ball` |
 | `x`, `y` | meters **from the center spot**, with x to the right along the pitch, and y up |
 | `vx`, `vy` | meters a second |
 | `attacking` (optional) | the attacking team, named as in `team` |
 | `home_direction` (optional) | `left` or `right`, the way that home plays |
+
+A row is the ball's if its `team` is `ball`, or the name that you give to `--ball` instead, which can't be blank or a team's. The ball isn't a player, so its `id`, `vx` and `vy` are ignored and may be blank, and the run-off doesn't apply. Its `x` and `y` are numbers within a million of 0, or both blank if the cameras lost it, and then the frame has no ball. It never carries over from another frame. One blank alone is a bad line, and so is a frame's second ball row, even if either is blank or bad. The row may give `attacking` and `home_direction`, but `attacking` can't name the ball. In a frame with only a ball row, every cell is contested. Without `--offside`, the ball is only drawn.
 
 A frame that doesn't give `attacking` takes it from the nearest lower-numbered frame that does, in whatever order the rows come. So does `home_direction`, separately. Nothing carries backwards: until the first frame that gives a column, `--attacking` (home by default) or `--home-direction` (right by default) serves.
 

@@ -811,3 +811,16 @@ fn one_frame(players: [Player]) -> Text {
   for id, p in players { text.add("0,{id},{p.team.name},{p.x},{p.y},{p.vx},{p.vy}\n") }
   text
 }
+
+const offside_sample: Str = embed "../examples/offside.csv"
+
+test "the README's example of offside prints its table" with scenarios {
+  with_tool(() => {
+    expect offside_rows(offside_sample) == [
+      "      0    56.4%    36.5%       7.1%        4024        2608              508        0",
+      "     25    61.6%    30.0%       8.4%        4399        2145              596        1",
+      "     50    65.5%    27.4%       7.1%        4679        1956              505        -",
+      "    all    61.2%    31.3%       7.5%       13102        6709             1609        1",
+    ]
+  })
+}

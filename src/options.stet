@@ -17,11 +17,13 @@ type TeamColor = Color where it.alpha() == 255, "can't be transparent"
 // Shows which team would win a loose ball at each point of a football pitch.
 // Positions are meters from the center spot. A file with a player beyond the run-off is refused.
 // A frame with no attacking or home_direction keeps that of the nearest earlier frame that has one.
-// A frame may have one row for the ball, whose x and y are both blank if the cameras lost it.
+// A frame may have one row for the ball, whose x and y are both blank if the cameras lost it. Its
+// id, vx and vy are ignored, the run-off doesn't apply, and it never carries over between frames.
 // With --offside, a frame is judged if its ball is on the pitch and it has two or more defenders.
 // An attacker is then offside if they're beyond the halfway line, the ball and the second-last
 // defender, and over 2 meters from the ball. Level is onside, and past the goal line is level with
 // it. The table's last column counts the offside players, or has - if the frame wasn't judged.
+// Pictures show the ball in white, the offside line dashed, and a black cross on offside players.
 pub data Options {
   tracking: cli.FileOrDash,  // a UTF-8 CSV file with the columns frame, id, team, x, y, vx and vy
   folder: cli.File,  // where to write a PPM picture of each frame

@@ -25,6 +25,19 @@ frames 1500 | "$PROGRAM" - minute --size 100 > table
 expect_table 1500 7140
 test "$(ls minute | wc -l)" -eq 1500
 
+# The same minute with a ball in each frame, so that each is judged.
+{ frames 1500; seq 0 1499 | sed 's/$/,,ball,0,0,,/'; } | "$PROGRAM" - minute --size 100 --offside > table
+expect_table 1500 7140
+awk 'NR > 1 && $1 != "all" { sum += $8; if ($8 == "-") bad = 1 }
+  END { exit bad || sum == 0 || sum != $8 }' table
+
+# A crowd of 100,000 attackers beyond as many defenders.
+awk 'BEGIN {
+  print "frame,id,team,x,y,vx,vy\n0,,ball,0,0,,"
+  for (id = 0; id < 100000; id++) printf "0,a%d,home,30,0,0,0\n0,d%d,away,20,0,0,0\n", id, id
+}' | "$PROGRAM" - crowd --size 100 --columns 2 --rows 2 --offside > table
+test "$(tail -n 1 table | tr -s ' ')" = " all 0.0% 100.0% 0.0% 0 4 0 100000"
+
 # The finest grid and the largest picture.
 frames 1 | "$PROGRAM" - finest --columns 10000 --rows 10000 --size 10000 > table
 expect_table 1 100000000
