@@ -63,6 +63,14 @@ pub spec fn Tracking.has(self, number: FrameNumber, id: Str) -> Bool {
   @first_lines.get(number) is some(lines) and lines.has(id)
 }
 
+pub spec fn Tracking.has_ball_line(self, number: FrameNumber) -> Bool { @ball_lines.has(number) }
+
+pub spec fn Tracking.has_frame(self, number: FrameNumber) -> Bool { @frames.has(number) }
+
+pub spec fn Tracking.ball(self, number: FrameNumber) -> Ball? {
+  if @frames.get(number) is some(frame) { frame.ball } else { none }
+}
+
 pub spec fn Tracking.lineup(self, number: FrameNumber) -> [Player] {
   if @frames.get(number) is some(frame) { frame.players } else { [] }
 }
@@ -85,7 +93,7 @@ pub fn Tracking.add_id(edit self, number: FrameNumber, id: Str, line: Size) {
         or (other_number == number and other_id == id and succeeds))
   }
 
-  claim identical(@frames, old @frames)
+  claim identical(@frames, old @frames) and identical(@ball_lines, old @ball_lines)
 
   if id.is_empty() { fail Problem.no_id }
   edit lines = @first_lines.get_or_insert(number, Map())
@@ -103,20 +111,42 @@ pub fn Tracking.add_player(edit self, number: FrameNumber, player: Player) {
   claim every other: FrameNumber {
     @attacking(other) == (old self).attacking(other)
       and @home_direction(other) == (old self).home_direction(other)
+      and identical(@ball(other), (old self).ball(other))
+      and @has_frame(other) == (other == number or (old self).has_frame(other))
   }
 
-  claim identical(@first_lines, old @first_lines)
+  claim identical(@first_lines, old @first_lines) and identical(@ball_lines, old @ball_lines)
 
   @frames.get_or_insert(number, Frame { number }).players.push(player)
 }
 
 pub fn Tracking.add_ball_line(edit self, number: FrameNumber, line: Size) {
+  claim fails == (old self).has_ball_line(number)
+  claim every other: FrameNumber {
+    @has_ball_line(other) == (other == number or (old self).has_ball_line(other))
+  }
+
+  claim identical(@frames, old @frames) and identical(@first_lines, old @first_lines)
+
   if @ball_lines.get(number) is some(first_line) { fail Problem.second_ball(number, first_line) }
   @ball_lines[number] = line
 }
 
 // Even a ball that the cameras lost makes a frame.
 pub fn Tracking.set_ball(edit self, number: FrameNumber, ball: Ball?) {
+  claim every other: FrameNumber {
+    identical(@ball(other), if other == number { ball } else { (old self).ball(other) })
+  }
+
+  claim every other: FrameNumber {
+    @attacking(other) == (old self).attacking(other)
+      and @home_direction(other) == (old self).home_direction(other)
+      and identical(@lineup(other), (old self).lineup(other))
+      and @has_frame(other) == (other == number or (old self).has_frame(other))
+  }
+
+  claim identical(@first_lines, old @first_lines) and identical(@ball_lines, old @ball_lines)
+
   @frames.get_or_insert(number, Frame { number }).ball = ball
 }
 
@@ -132,8 +162,12 @@ pub fn Tracking.set_attack(
   attacking: Team?,
   home_direction: Direction?,
 ) {
-  claim identical(@first_lines, old @first_lines)
-  claim every other: FrameNumber { identical(@lineup(other), (old self).lineup(other)) }
+  claim identical(@first_lines, old @first_lines) and identical(@ball_lines, old @ball_lines)
+  claim every other: FrameNumber {
+    identical(@lineup(other), (old self).lineup(other))
+      and identical(@ball(other), (old self).ball(other))
+      and @has_frame(other) == (old self).has_frame(other)
+  }
 
   spec was_attacking = (old self).attacking(number)
   spec was_direction = (old self).home_direction(number)
@@ -171,12 +205,14 @@ pub fn Tracking.into_frames(take self) -> List<Frame> {
 
   claim every frame in result {
     identical(frame.players, @lineup(frame.number))
+      and identical(frame.ball, @ball(frame.number))
+      and @has_frame(frame.number)
       and frame.attacking == @attacking(frame.number)
       and frame.home_direction == @home_direction(frame.number)
   }
 
   claim every number: FrameNumber {
-    @lineup(number).is_empty() or any frame in result { frame.number == number }
+    not @has_frame(number) or any frame in result { frame.number == number }
   }
 
   var frames = List<Frame>()

@@ -35,20 +35,23 @@ pub fn read(text: Str, names: TeamNames, ground: Ground) -> List<Frame> {
   spec is_whole = is_table(to_strict_csv(text))
   claim succeeds == (is_whole and every at in 0..file.size { is_good(file, at, names, ground) })
 
-  // One row with no team, or one that repeats an id, is enough to refuse the file, and is listed.
+  // One row with no team, or one that repeats an id or the ball, is enough to refuse the file, and
+  // is listed.
   claim every row in file {
-    if team_in(row, "team", names) is none {
+    if not is_ball_row(row, names) and team_in(row, "team", names) is none {
       fails Rejected(rejected) and lists(rejected.lines, row)
     }
   }
 
   claim every at, row in file {
-    if is_repeat(file, at) { fails Rejected(rejected) and lists(rejected.lines, row) }
+    if is_repeat(file, at, names) { fails Rejected(rejected) and lists(rejected.lines, row) }
   }
 
   // So is one whose player is beyond the run-off.
   claim every row in file {
-    if not stands_on(row, ground) { fails Rejected(rejected) and lists(rejected.lines, row) }
+    if not is_ball_row(row, names) and not stands_on(row, ground) {
+      fails Rejected(rejected) and lists(rejected.lines, row)
+    }
   }
 
   claim if succeeds {
@@ -61,7 +64,7 @@ pub fn read(text: Str, names: TeamNames, ground: Ground) -> List<Frame> {
   claim if succeeds {
     every at, frame in result {
       identical(frame.players, players_in(file, frame.number, names))
-        and not frame.players.is_empty()
+        and (any row in file { frame_in(row) == frame.number })
         and every earlier in 0..at { result[earlier].number < frame.number }
     }
   }
@@ -70,6 +73,11 @@ pub fn read(text: Str, names: TeamNames, ground: Ground) -> List<Frame> {
     every row in file {
       any frame in result { frame_in(row) == frame.number }
     }
+  }
+
+  // A frame's ball comes from its own ball row, and from no other.
+  claim if succeeds {
+    every frame in result { is_ball_given(frame.ball, file, frame.number, names) }
   }
 
   // A frame has an attacking team, or a direction, just if one of its rows gives that one.
@@ -97,14 +105,15 @@ pub fn read(text: Str, names: TeamNames, ground: Ground) -> List<Frame> {
     while rows.next() {
       invariant 0 <= done <= file.size and identical(rows_after(rows), file[done..])
       invariant every at in 0..done {
-        if not is_complete(file[at], names, ground) or is_repeat(file, at) {
+        if not is_complete(file[at], names, ground) or is_repeat(file, at, names) {
           lists(bad_lines, file[at])
         }
       }
 
-      invariant has_ids_of(tracking, file[..done])
+      invariant has_ids_of(tracking, file[..done], names)
       invariant if bad_lines.is_empty() { has_players_of(tracking, file[..done], names) }
       invariant if bad_lines.is_empty() { has_attacks_of(tracking, file[..done], names) }
+      invariant if bad_lines.is_empty() { has_balls_of(tracking, file[..done], names) }
       invariant is_table(strict) == is_unbroken(rows)
       invariant bad_lines.is_empty() == every at in 0..done { is_good(file, at, names, ground) }
 
@@ -123,6 +132,7 @@ pub fn read(text: Str, names: TeamNames, ground: Ground) -> List<Frame> {
 
   if not bad_lines.is_empty() { fail Rejected { lines: bad_lines } }
   prove has_players_of(tracking, file, names) and has_attacks_of(tracking, file, names)
+  prove has_balls_of(tracking, file, names)
   proof players_stand_where_rows_do(file, names, ground)
   tracking.into_frames()
 }
@@ -153,7 +163,27 @@ fn add_row(edit tracking: Tracking, row: sheet.Reader, names: TeamNames, ground:
 
   claim every number: FrameNumber, id: Text {
     tracking.has(number, id)
-      == ((old tracking).has(number, id) or (not id.is_empty() and has_id(row, number, id)))
+      == ((old tracking).has(number, id) or (not id.is_empty() and has_id(row, number, id, names)))
+  }
+
+  claim every number: FrameNumber {
+    tracking.has_ball_line(number)
+      == ((old tracking).has_ball_line(number) or is_ball_of(row, number, names))
+  }
+
+  claim if succeeds {
+    every number: FrameNumber {
+      tracking.has_frame(number) == ((old tracking).has_frame(number) or frame_in(row) == number)
+    }
+  }
+
+  claim if succeeds {
+    every number: FrameNumber {
+      identical(
+        tracking.ball(number),
+        if is_ball_of(row, number, names) { ball_in(row) } else { (old tracking).ball(number) },
+      )
+    }
   }
 
   claim if succeeds {
@@ -197,6 +227,7 @@ fn add_row(edit tracking: Tracking, row: sheet.Reader, names: TeamNames, ground:
 }
 
 fn read_player(row: sheet.Reader, names: TeamNames, ground: Ground) -> Player {
+  proved require not is_ball_row(row, names)
   claim succeeds == (player_in(row, names) is not none and stands_on(row, ground))
   claim if succeeds { identical(player_in(row, names), some(result)) }
 
@@ -213,6 +244,9 @@ fn read_player(row: sheet.Reader, names: TeamNames, ground: Ground) -> Player {
 
 // Returns none if the cameras lost the ball.
 fn read_ball(row: sheet.Reader) -> Ball? {
+  claim succeeds == (is_lost(row) or ball_in(row) is not none)
+  claim if succeeds { identical(result, ball_in(row)) }
+
   if cell(row, "x").is_empty() and cell(row, "y").is_empty() { return none }
   Ball { x: ball_coordinate(row, "x"), y: ball_coordinate(row, "y") }
 }

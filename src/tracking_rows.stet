@@ -42,6 +42,10 @@ spec fn team_in(row: sheet.Reader, column: Str, names: TeamNames) -> Team? {
   if name.equals_no_case_ascii(names.away) { :away } else { none }
 }
 
+spec fn is_ball_row(row: sheet.Reader, names: TeamNames) -> Bool {
+  text_in(row, "team").equals_no_case_ascii(names.ball)
+}
+
 spec fn float_in(row: sheet.Reader, column: Str) -> F64? { text_in(row, column).to_float() }
 
 spec fn stands_on(row: sheet.Reader, ground: Ground) -> Bool {
@@ -51,6 +55,7 @@ spec fn stands_on(row: sheet.Reader, ground: Ground) -> Bool {
 }
 
 spec fn player_in(row: sheet.Reader, names: TeamNames) -> Player? {
+  if is_ball_row(row, names) { return none }
   Player {
     team: try team_in(row, "team", names),
     x: try Coordinate.of(try float_in(row, "x")),
@@ -60,25 +65,49 @@ spec fn player_in(row: sheet.Reader, names: TeamNames) -> Player? {
   }
 }
 
-// Whether a row has a frame, an id, a team, a position on the ground and a velocity.
+spec fn is_lost(row: sheet.Reader) -> Bool {
+  text_in(row, "x").is_empty() and text_in(row, "y").is_empty()
+}
+
+spec fn ball_in(row: sheet.Reader) -> Ball? {
+  if is_lost(row) { return none }
+  Ball {
+    x: try BallCoordinate.of(try float_in(row, "x")),
+    y: try BallCoordinate.of(try float_in(row, "y")),
+  }
+}
+
+// Whether a row has a frame and the rest of what it needs. For the ball, that's a position or two
+// blanks. For a player, it's an id, a team, a position on the ground and a velocity.
 spec fn is_complete(row: sheet.Reader, names: TeamNames, ground: Ground) -> Bool {
   frame_in(row) is not none
-    and not text_in(row, "id").is_empty()
-    and player_in(row, names) is not none
-    and stands_on(row, ground)
+    and if is_ball_row(row, names) {
+      is_lost(row) or ball_in(row) is not none
+    } else {
+      not text_in(row, "id").is_empty()
+        and player_in(row, names) is not none
+        and stands_on(row, ground)
+    }
 }
 
-spec fn has_id(row: sheet.Reader, number: FrameNumber, id: Str) -> Bool {
-  frame_in(row) == number and text_in(row, "id") == id
+spec fn has_id(row: sheet.Reader, number: FrameNumber, id: Str, names: TeamNames) -> Bool {
+  frame_in(row) == number and not is_ball_row(row, names) and text_in(row, "id") == id
 }
 
-spec fn is_same_player(first: sheet.Reader, second: sheet.Reader) -> Bool {
-  frame_in(first) == frame_in(second) and text_in(first, "id") == text_in(second, "id")
+spec fn is_ball_of(row: sheet.Reader, number: FrameNumber, names: TeamNames) -> Bool {
+  frame_in(row) == number and is_ball_row(row, names)
 }
 
-// Whether a row above this one has its frame and id, however bad the rest of either row is.
-spec fn is_repeat(rows: [sheet.Reader], at: Int) -> Bool {
-  0 <= at < rows.size and any above in 0..at { is_same_player(rows[above], rows[at]) }
+// Whether two rows are of one frame, and are both the ball's or both one player's.
+spec fn is_same_subject(first: sheet.Reader, second: sheet.Reader, names: TeamNames) -> Bool {
+  frame_in(first) == frame_in(second)
+    and is_ball_row(first, names) == is_ball_row(second, names)
+    and (is_ball_row(first, names) or text_in(first, "id") == text_in(second, "id"))
+}
+
+// Whether a row above this one has the same subject, however bad the rest of either row is.
+spec fn is_repeat(rows: [sheet.Reader], at: Int, names: TeamNames) -> Bool {
+  0 <= at < rows.size and any above in 0..at { is_same_subject(rows[above], rows[at], names) }
 }
 
 // Whether a row's line is among the bad ones.
@@ -91,6 +120,18 @@ spec fn players_in(rows: [sheet.Reader], number: FrameNumber, names: TeamNames) 
   rows.flat_map(row => {
     if frame_in(row) == number and player_in(row, names) is some(player) { [player] } else { [] }
   })
+}
+
+// Whether it's the ball of the frame's ball row, or none if there's no such row.
+spec fn is_ball_given(
+  ball: Ball?,
+  rows: [sheet.Reader],
+  number: FrameNumber,
+  names: TeamNames,
+) -> Bool {
+  (ball is none or any row in rows { is_ball_of(row, number, names) }) and every row in rows {
+    not is_ball_of(row, number, names) or identical(ball, ball_in(row))
+  }
 }
 
 spec fn direction_in(row: sheet.Reader) -> Direction? {
@@ -112,20 +153,29 @@ spec fn says_direction(rows: [sheet.Reader], number: FrameNumber, direction: Dir
   any row in rows { frame_in(row) == number and direction_in(row) == direction }
 }
 
-// These three say that what's been gathered so far is just what the rows say.
-spec fn has_ids_of(tracking: Tracking, rows: [sheet.Reader]) -> Bool {
-  every number: FrameNumber, id: Text {
-    tracking.has(number, id) == (not id.is_empty() and any row in rows { has_id(row, number, id) })
-  }
+// These four say that what's been gathered so far is just what the rows say.
+spec fn has_ids_of(tracking: Tracking, rows: [sheet.Reader], names: TeamNames) -> Bool {
+  (every number: FrameNumber, id: Text {
+    tracking.has(number, id)
+      == (not id.is_empty() and any row in rows { has_id(row, number, id, names) })
+  })
+    and every number: FrameNumber {
+      tracking.has_ball_line(number) == any row in rows { is_ball_of(row, number, names) }
+    }
 }
 
 spec fn has_players_of(tracking: Tracking, rows: [sheet.Reader], names: TeamNames) -> Bool {
   (every number: FrameNumber {
     identical(tracking.lineup(number), players_in(rows, number, names))
   })
-    and every row in rows {
-      frame_in(row) is some(number) and not tracking.lineup(number).is_empty()
+    and (every row in rows { frame_in(row) is some(number) and tracking.has_frame(number) })
+    and every number: FrameNumber {
+      not tracking.has_frame(number) or any row in rows { frame_in(row) == number }
     }
+}
+
+spec fn has_balls_of(tracking: Tracking, rows: [sheet.Reader], names: TeamNames) -> Bool {
+  every number: FrameNumber { is_ball_given(tracking.ball(number), rows, number, names) }
 }
 
 spec fn has_attacks_of(tracking: Tracking, rows: [sheet.Reader], names: TeamNames) -> Bool {
@@ -170,7 +220,8 @@ spec fn is_good(rows: [sheet.Reader], at: Int, names: TeamNames, ground: Ground)
     and is_complete(rows[at], names, ground)
     and has_clear_attack(rows[at], names)
     and every above in 0..at {
-      not is_same_player(rows[above], rows[at]) and not contradicts(rows[above], rows[at], names)
+      not is_same_subject(rows[above], rows[at], names)
+        and not contradicts(rows[above], rows[at], names)
     }
 }
 
@@ -179,7 +230,11 @@ spec fn fits(tracking: Tracking, row: sheet.Reader, names: TeamNames, ground: Gr
   is_complete(row, names, ground)
     and has_clear_attack(row, names)
     and frame_in(row) is some(number)
-    and not tracking.has(number, text_in(row, "id"))
+    and not (if is_ball_row(row, names) {
+      tracking.has_ball_line(number)
+    } else {
+      tracking.has(number, text_in(row, "id"))
+    })
     and not differ(tracking.attacking(number), team_in(row, "attacking", names))
     and not differ(tracking.home_direction(number), direction_in(row))
 }
@@ -192,15 +247,15 @@ proof fn good_rows_fit(
   names: TeamNames,
   ground: Ground,
 ) {
-  require 0 <= at < rows.size, has_ids_of(tracking, rows[..at])
-  claim if is_repeat(rows, at) { not fits(tracking, rows[at], names, ground) }
+  require 0 <= at < rows.size, has_ids_of(tracking, rows[..at], names)
+  claim if is_repeat(rows, at, names) { not fits(tracking, rows[at], names, ground) }
   claim if has_attacks_of(tracking, rows[..at], names) {
     fits(tracking, rows[at], names, ground) == is_good(rows, at, names, ground)
   }
 }
 
 proof fn players_stand_where_rows_do(rows: [sheet.Reader], names: TeamNames, ground: Ground) {
-  require every row in rows { stands_on(row, ground) }
+  require every row in rows { is_ball_row(row, names) or stands_on(row, ground) }
   claim every number: FrameNumber {
     every player in players_in(rows, number, names) {
       ground.contains(Vector { x: player.x, y: player.y })
