@@ -8,6 +8,7 @@ import ./control { Model }
 import ./offside
 import ./options { Options }
 import ./picture
+import ./pitch { Pitch }
 import ./report
 import ./shares { Tally }
 import ./tracking { Frame }
@@ -69,9 +70,10 @@ fn run(options: Options) {
   claim before io.write_stdout(_) { read_frames returned _ }
   claim Console.print never called
 
-  // Each frame is painted in turn, with its own players and ball over their surface, and with the
-  // attack that the file last gave at or before it.
-  claim before picture.paint(surface, players, attack, _, ball, _) {
+  // Each frame is painted in turn, with its own players and ball, and with the attack that the file
+  // last gave at or before it. The surface is that of its onside players, or of them all if there's
+  // no verdict.
+  claim before picture.paint(surface, players, attack, _, ball, verdict) {
     at = picture.paint.calls.size
     last read_frames returned frames
       and at < frames.size
@@ -79,8 +81,20 @@ fn run(options: Options) {
       and identical(ball, frames[at].ball)
       and is_last_said(attack, frames[..at + 1], options)
       and last Model.surface(_, modeled, _) returned made
-      and identical(modeled, players)
+      and identical(modeled, verdict?.onside else players)
       and identical(made, surface)
+  }
+
+  // There's only a verdict with --offside, and it's on just what the picture shows.
+  claim before picture.paint(_, players, attack, _, ball, verdict) {
+    pitch = Pitch { length: options.length, width: options.width }
+    if options.offside {
+      last offside.judge(judged, seen, judged_attack, judged_pitch) returned found
+        and identical((judged, seen, judged_attack, judged_pitch), (players, ball, attack, pitch))
+        and identical(verdict, found)
+    } else {
+      verdict is none
+    }
   }
 
   // No picture or row of the table comes from a file with a player beyond the run-off.
