@@ -30,7 +30,8 @@ fn Model.arrival_time(self, player: Player, point: Vector) -> F64 {
 }
 
 // When the team's quickest player gets there. A team with no players never does.
-fn Model.first_arrival(self, players: [Player], team: Team, point: Vector) -> F64 {
+pub fn Model.first_arrival(self, players: [Player], team: Team, point: Vector) -> F64 {
+  claim not result.is_nan()
   claim every player in players {
     player.team != team or not (@arrival_time(player, point) < result)
   }
@@ -47,6 +48,24 @@ fn Model.first_arrival(self, players: [Player], team: Team, point: Vector) -> F6
   }
 
   first
+}
+
+// Whether each of a team's players in `few` is also in `many`.
+pub spec fn are_among(few: [Player], many: [Player], team: Team) -> Bool {
+  every player in few {
+    player.team != team or any other in many { identical(other, player) }
+  }
+}
+
+pub proof fn fewer_are_no_sooner(
+  model: Model,
+  few: [Player],
+  many: [Player],
+  team: Team,
+  point: Vector,
+) {
+  require are_among(few, many, team)
+  claim model.first_arrival(few, team, point) >= model.first_arrival(many, team, point)
 }
 
 // The probability that a team wins the ball, given that it arrives `lead` seconds sooner.

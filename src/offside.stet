@@ -1,8 +1,9 @@
 // Who is offside in a frame.
 import ./attack { Attack, Direction }
 import ./ball { Ball }
-import ./pitch { Pitch }
-import ./players { Player }
+import ./control { Model, fewer_are_no_sooner }
+import ./pitch { Pitch, Vector }
+import ./players { Player, Team }
 
 // A player this near the ball is on it. In floats, 33.7 - 31.7 is just over 2, so a picometer is
 // allowed for rounding.
@@ -165,4 +166,29 @@ fn is_offside(player: Player, line: F64, ball: Ball, attack: Attack, pitch: Pitc
 fn is_on_ball(player: Player, ball: Ball) -> Bool {
   (along, across) = (player.x - ball.x, player.y - ball.y)
   along * along + across * across <= on_ball_meters * on_ball_meters
+}
+
+// Leaving the offside players out never gets the attackers to a point sooner, and never changes
+// when the defenders get there.
+pub proof fn offside_only_delays_the_attackers(
+  players: [Player],
+  ball: Ball?,
+  attack: Attack,
+  pitch: Pitch,
+  model: Model,
+  team: Team,
+  point: Vector,
+) {
+  claim if judge(players, ball, attack, pitch) is some(verdict) {
+    before = model.first_arrival(players, team, point)
+    after = model.first_arrival(verdict.onside, team, point)
+    if team == attack.team { after >= before } else { after == before }
+  }
+
+  if judge(players, ball, attack, pitch) is some(verdict) {
+    fewer_are_no_sooner(model, verdict.onside, players, team, point)
+    if team != attack.team {
+      fewer_are_no_sooner(model, players, verdict.onside, team, point)
+    }
+  }
 }
