@@ -50,24 +50,6 @@ pub fn Model.first_arrival(self, players: [Player], team: Team, point: Vector) -
   first
 }
 
-// Whether each of a team's players in `few` is also in `many`.
-pub spec fn are_among(few: [Player], many: [Player], team: Team) -> Bool {
-  every player in few {
-    player.team != team or any other in many { identical(other, player) }
-  }
-}
-
-pub proof fn fewer_are_no_sooner(
-  model: Model,
-  few: [Player],
-  many: [Player],
-  team: Team,
-  point: Vector,
-) {
-  require are_among(few, many, team)
-  claim model.first_arrival(few, team, point) >= model.first_arrival(many, team, point)
-}
-
 // The probability that a team wins the ball, given that it arrives `lead` seconds sooner.
 fn Model.leader_chance(self, lead: F64) -> Probability {
   claim result >= 0.5

@@ -1,7 +1,7 @@
 // Who is offside in a frame.
 import ./attack { Attack, Direction }
 import ./ball { Ball }
-import ./control { Model, fewer_are_no_sooner }
+import ./control { Model }
 import ./pitch { Pitch, Vector }
 import ./players { Player, Team }
 
@@ -183,12 +183,5 @@ pub proof fn offside_only_delays_the_attackers(
     before = model.first_arrival(players, team, point)
     after = model.first_arrival(verdict.onside, team, point)
     if team == attack.team { after >= before } else { after == before }
-  }
-
-  if judge(players, ball, attack, pitch) is some(verdict) {
-    fewer_are_no_sooner(model, verdict.onside, players, team, point)
-    if team != attack.team {
-      fewer_are_no_sooner(model, players, verdict.onside, team, point)
-    }
   }
 }
