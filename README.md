@@ -16,7 +16,7 @@ Shows which team would win a loose ball at each point of a football pitch. It re
 The pictures are named by frame, as in frame-000025.ppm. Home is orange and away is blue, and they blend to gray where the chances are even. A player's arrow ends where they'd be in a second. The attacking team plays left to right, and the arrow above the pitch has its color. The ball is a small white disc with a black rim, on top of the players.
 
 ## The model
-A player keeps their velocity for the reaction time, and then runs straight to the point at top speed. A team's time is that of its quickest player. A team that arrives `lead` seconds sooner wins the ball with the probability `1 / (1 + exp(-sharpness * lead))`. It controls a cell if its probability at the center is above the threshold, and a cell that neither team controls is contested.
+A player keeps their velocity for the reaction time, and then runs straight to the point at top speed. A team's time is that of its quickest player, or with `--offside`, its quickest onside player. A team that arrives `lead` seconds sooner wins the ball with the probability `1 / (1 + exp(-sharpness * lead))`. It controls a cell if its probability at the center is above the threshold, and a cell that neither team controls is contested.
 
     tmp/main examples/counterattack.csv out/pictures --reaction-time 0.5 --top-speed 7 --sharpness 2 --threshold 0.7
 
@@ -71,14 +71,17 @@ If any line is bad, the command lists the bad lines by number, writes nothing an
 Proved:
 - At every grid point, the two teams' probabilities sum to exactly one.
 - Every grid point is inside the pitch, within a nanometer of its cell's center, and there are columns times rows of them.
-- A team's time at a point is that of its quickest player. The formula for a player's time is only tested.
+- A team's time at a point is that of its quickest player who isn't left out. The formula for a player's time is only tested.
 - Each team's count is the number of cells where it's above the threshold. With the contested cells, a frame's counts add up to the number of points.
 - The `all` row's counts are the sums of the frames' counts, and add up to the number of points times the number of frames.
 - The three shares are never negative, and add up to exactly 100%. Printing the counts and the shares is only tested.
 - No picture or row of the table comes from a file with a player more than a nanometer beyond the run-off of the options' pitch, and a row isn't bad for a position within it. That a limit with decimals, such as 45.35, is met exactly is only tested.
-- One row with no team, with a player beyond the run-off, or with the frame and id of a row above it, is enough to refuse the file, and its line is in the list of bad lines, unless the file isn't UTF-8, the header is refused or broken CSV comes first. The command then exits with 1, before any picture or row of the table. Printing the list is only tested.
-- A UTF-8 file whose header is accepted, whose CSV is unbroken and whose rows are all good is read without complaint, and no other file is. Its frames come out once each and in order, with exactly their rows' players, and the attacking team and direction that those rows give.
-- Each frame is painted and counted with its own players, on the pitch and grid that the options give. Its attacking team and its direction are each the last that the file gives at or before that frame, or else the options'.
+- One row with no team, with a player beyond the run-off, with the frame and id of a player above it, or with a frame's second ball, is enough to refuse the file, and its line is in the list of bad lines, unless the file isn't UTF-8, the header is refused or broken CSV comes first. The command then exits with 1, before any picture or row of the table. Printing the list is only tested.
+- A UTF-8 file whose header is accepted, whose CSV is unbroken and whose rows are all good is read without complaint, and no other file is. Its frames come out once each and in order, with exactly their rows' players, the ball of their own ball row or else none, and the attacking team and direction that those rows give.
+- Each frame is painted with its own players and ball, and counted with those players who aren't left out, on the pitch and grid that the options give. Its attacking team and its direction are each the last that the file gives at or before that frame, or else the options'.
+- Without `--offside`, nobody is left out, and the probabilities come from the players alone. With it, a frame is judged just if its ball is on the pitch and it has two defenders, and by the attack of its picture.
+- No defender is ever left out, nor an attacker who's on the ball, or level with or behind the halfway line, the ball or the second-last defender. In a judged frame, every other attacker is. Being on the ball allows a picometer for rounding, and that this covers an exact 2 meters with decimals is only tested.
+- Leaving offside players out never gets the attackers to a point sooner, and never changes the defenders' time. That their probability therefore never rises is only tested.
 - A run that gets to its end has saved as many pictures as there are frames, and one that stops at a failure doesn't exit with 0.
 - In every picture, the mapping between the pitch and the pixels puts the attack from left to right, with its left wing at the top. That holds for where things are drawn, down to a centimeter on the pitch, and for the place that a pixel takes its color from. What's painted there is only tested.
 
@@ -88,7 +91,8 @@ Checked on every call: the team that arrives sooner gets at least an even chance
 
 Only tested:
 - The probabilities' values, and the blend at each pixel, which are both compared with plain models.
-- The players, their arrows, the markings and the arrow above the pitch, and saving each picture under its frame's name.
-- Reading the options, and that the model's settings, the teams' names, the colors and the size take effect.
+- The `offside` column, and its sum.
+- The players, their arrows and crosses, the ball, the offside line, the markings and the arrow above the pitch, and saving each picture under its frame's name.
+- Reading the options, and that the model's settings, the names of the teams and the ball, the colors and the size take effect.
 - Refusing a file that isn't UTF-8, and the line that's named for it.
 - The wording of messages, and that a refused file's list has no good line in it.
