@@ -9,12 +9,13 @@ None.
 3. Every grid point is the center of a cell inside the pitch, and there are columns times rows of them.
 4. The cells that each team controls and the contested cells add up to the number of points, in each frame and over all of them.
 5. A player id that appears twice in a frame is rejected along with its line, and so is a player with no team.
-6. In every picture, the attacking team plays from left to right, going by what the file last said at or before that frame, or else by the options.
+6. In every picture, the attacking team plays from left to right, going by what the file last said at or before that frame, or else by the options. That includes what it said in frames that `--frames` skips.
 7. A file with a player beyond the run-off never gives a table or a picture, and nobody within it is rejected for where they stand.
-8. Any bad line refuses the whole file. Leaving it out would give the missing player's space to the other team, in a picture that looks right.
+8. Any bad line refuses the whole file, even in a frame that `--frames` skips. Leaving it out would give the missing player's space to the other team, in a picture that looks right.
 9. No defender is ever left out, nor an attacker who's on the ball, or level with or behind the halfway line, the ball or the second-last defender. In a judged frame, every other attacker is.
 10. `--offside` never raises the attackers' probability at any point.
 11. Without `--offside`, the ball's place never changes a probability.
+12. Each chosen frame gets exactly one row and one picture, and no other frame gets either. Without `--frames`, every frame is chosen.
 
 ## Other rules
 - Rows may come in any order, and frames are printed in order of their numbers. Other columns are ignored, even if they share a name, but a column that's used can't be given twice.
@@ -29,6 +30,8 @@ None.
 - A row with the wrong number of cells is rejected, and none of its cells is read.
 - A misplaced or unclosed quote, or a CR with no LF, is the last fault that's listed. It's named by the line that it's on.
 - A file with no frames is refused.
+- A number in `--frames` is ASCII digits alone, with no sign, and may be of any size. Tabs and line breaks around an item are ignored like spaces, but a space inside one, as in `5 - 9`, is a bad option. If `--frames` is given twice, the last list counts, as with any option.
+- An item that matches no frame is named without the spaces around it, and only if the file is otherwise good and has frames. Not even the folder is made.
 - Any of a frame's lines may fill in `attacking` and `home_direction`, but a line that contradicts an earlier one is rejected. A rejected line says nothing about the attack. A frame may differ from the frame before it.
 - If a frame has only one team's players, that team controls the whole pitch. So do the defenders, if every attacker is offside.
 - A frame whose only row is a lost ball's is still a frame, with a row in the table and a picture.
@@ -36,7 +39,7 @@ None.
 - Players in the run-off count, even if they're outside the picture. A velocity may be above the top speed.
 - The run-off's limit is rounded to a nanometer where that widens it, so that with `--length 90.1 --run-off 0.3`, an x of 45.35 is exactly at it.
 - Probabilities are rounded to millionths before they're compared with the threshold, which is at least 0.5 and less than 1.
-- The teams' shares are rounded to a tenth of a percent, and the contested share is what's left of 100%. The `all` row counts every cell of every frame.
+- The teams' shares are rounded to a tenth of a percent, and the contested share is what's left of 100%. The `all` row counts every cell of every chosen frame.
 - The flip is a half turn and not a mirror image, so a left winger stays on the attack's left.
 - A player's disc covers the arrow of one who's barely moving: under about 1 meter a second, on a full-size pitch.
 - A ball that's off the pitch is drawn too, if it's inside the picture.
