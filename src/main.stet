@@ -54,6 +54,11 @@ spec fn is_last_said(attack: Attack, frames: [Frame], options: Options) -> Bool 
     and attack.home_direction == (directions.last() else options.home_direction)
 }
 
+// The positions of the chosen frames among them all, in order.
+spec fn chosen_in(frames: [Frame], options: Options) -> [Int] {
+  range_list(0, frames.size).filter(at => options.chooses(frames[at].number))
+}
+
 // Whether each count is the sum of those of the frames that have been counted so far.
 spec fn is_sum_of_frames(tally: Tally) -> Bool {
   tally.home == Tally.of.calls.sum(call => call.result?.home else 0)
@@ -70,13 +75,12 @@ fn run(options: Options) {
   claim before io.write_stdout(_) { read_frames returned _ }
   claim Console.print never called
 
-  // Each frame is painted in turn, with its own players and ball, and with the attack that the file
-  // last gave at or before it. The surface is that of its onside players, or of them all if there's
-  // no verdict.
+  // Each chosen frame is painted in turn, with its own players and ball, and with the attack that
+  // the file last gave at or before it, chosen or not. The surface is that of its onside players,
+  // or of them all if there's no verdict.
   claim before picture.paint(surface, players, attack, _, ball, verdict) {
-    at = picture.paint.calls.size
     last read_frames returned frames
-      and at < frames.size
+      and chosen_in(frames, options).get(picture.paint.calls.size) is some(at)
       and identical(players, frames[at].players)
       and identical(ball, frames[at].ball)
       and is_last_said(attack, frames[..at + 1], options)
@@ -119,29 +123,34 @@ fn run(options: Options) {
       and identical(painted, surface)
   }
 
-  // The table has a row for each frame in turn, and then one for them all. In each, the counts add
-  // up to the number of points.
+  // The table has a row for each chosen frame in turn, and then one for them all. In each, the
+  // counts add up to the number of points.
   spec points = options.columns * options.rows
   claim before report.row(label, tally, _, _) {
     row = report.row.calls.size
     cells = tally.home + tally.away + tally.contested
     last read_frames returned frames
-      and if row < frames.size {
-        label == "{frames[row].number}" and last Tally.of returned tally and cells == points
+      and if chosen_in(frames, options).get(row) is some(at) {
+        label == "{frames[at].number}" and last Tally.of returned tally and cells == points
       } else {
-        label == "all" and is_sum_of_frames(tally) and cells == points * frames.size
+        label == "all"
+          and is_sum_of_frames(tally)
+          and cells == points * chosen_in(frames, options).size
       }
   }
 
   claim if succeeds {
     last read_frames returned frames
-      and picture.paint.calls.size == frames.size
-      and report.row.calls.size == frames.size + 1
+      and picture.paint.calls.size == chosen_in(frames, options).size
+      and Model.surface.calls.size == chosen_in(frames, options).size
+      and report.row.calls.size == chosen_in(frames, options).size + 1
   }
 
-  // The command only succeeds if it has saved as many pictures as there are frames.
+  // The command only succeeds if it has saved as many pictures as there are chosen frames.
   claim if succeeds {
-    last read_frames returned frames and io.save.calls.size == frames.size and io.save never failed
+    last read_frames returned frames
+      and io.save.calls.size == chosen_in(frames, options).size
+      and io.save never failed
   }
 
   frames = read_frames(options)
@@ -150,15 +159,21 @@ fn run(options: Options) {
 
   print_line(report.header(options.offside))
   var overall = Tally {}, overall_offside: Size? = none, attack = options.attack()
-  for done, frame in frames {
-    invariant picture.paint.calls.size == done
+  spec var done = 0
+  for at, frame in frames {
+    invariant done == chosen_in(frames[..at], options).size
+    invariant picture.paint.calls.size == done and Model.surface.calls.size == done
     invariant io.save.calls.size == done and io.save never failed
     invariant report.row.calls.size == done and is_sum_of_frames(overall)
     invariant overall.home + overall.away + overall.contested == points * done
-    invariant is_last_said(attack, frames[..done], options)
+    invariant is_last_said(attack, frames[..at], options)
+
+    // A skipped frame may still say who attacks in those that follow.
+    attack = frame.attack(fallback: attack)
+    if not options.chooses(frame.number) { continue }
+    spec done += 1
 
     players = frame.players
-    attack = frame.attack(fallback: attack)
     verdict = if options.offside {
       offside.judge(players, frame.ball, attack, options.pitch())
     } else {

@@ -824,3 +824,139 @@ test "the README's example of offside prints its table" with scenarios {
     ]
   })
 }
+
+// A file whose frames have gaps, and aren't in order.
+const sparse = """
+  frame,id,team,x,y,vx,vy
+  0,9,home,-30,2,3,0
+  0,4,away,-5,-3,1,0
+  9,9,home,-21,4,5,1
+  9,4,away,2,-6,4,0
+  25,9,home,-6,7,6,0
+  25,4,away,14,-1,5,1
+  100,9,home,19,3,7,-1
+  100,4,away,33,4,2,0
+  50,9,home,4,9,6,-2
+  50,4,away,24,2,4,1
+  """
+
+fn run_frames(list: Str, input: Str = sparse) -> CommandResult {
+  run_command("- out --frames '{list}' --columns 21 --rows 14 --size 200", input: input)
+}
+
+fn table_of(rows: [Str]) -> CommandResult {
+  CommandResult {
+    stdout: "  frame     home     away  contested  home_cells  away_cells  contested_cells\n"
+      + rows.join("\n")
+      + "\n",
+  }
+}
+
+fn has_picture(frame: Int) -> Bool {
+  read_file_bytes("out/frame-{frame.zero_pad(6)}.ppm") is not none
+}
+
+test "--frames gives a row and a picture for just the chosen frames, in order" with scenarios {
+  with_tool(() => {
+    write_file("out/frame-000100.ppm", "earlier")
+    expect run_frames("000025") == table_of([
+      "     25    55.8%    43.2%       1.0%         164         127                3",
+      "    all    55.8%    43.2%       1.0%         164         127                3",
+    ])
+    expect [0, 9, 25, 50].filter(frame => has_picture(frame)) == [25]
+
+    expect run_frames("9-60") == table_of([
+      "      9    43.9%    55.1%       1.0%         129         162                3",
+      "     25    55.8%    43.2%       1.0%         164         127                3",
+      "     50    65.0%    34.0%       1.0%         191         100                3",
+      "    all    54.9%    44.1%       1.0%         484         389                9",
+    ])
+    expect [0, 9, 25, 50].filter(frame => has_picture(frame)) == [9, 25, 50]
+    expect picture_of(100) == "earlier".bytes
+
+    expect run_frames("100, 5-25 ,0-9,25-25") == table_of([
+      "      0    34.0%    65.0%       1.0%         100         191                3",
+      "      9    43.9%    55.1%       1.0%         129         162                3",
+      "     25    55.8%    43.2%       1.0%         164         127                3",
+      "    100    77.6%    20.7%       1.7%         228          61                5",
+      "    all    52.8%    46.0%       1.2%         621         541               14",
+    ])
+  })
+}
+
+test "the all row counts the offside players of just the chosen frames" with scenarios {
+  input = """
+    frame,id,team,x,y,vx,vy
+    10,8,home,3,2,2,0
+    10,9,home,31,11,3,0
+    10,7,home,27,-19,4,1
+    10,1,away,48,1,0,0
+    10,5,away,22,-7,2,0
+    10,,ball,4,2,,
+    20,8,home,6,2,2,0
+    20,9,home,29,12,1,0
+    20,7,home,18,-19,4,1
+    20,1,away,48,1,0,0
+    20,5,away,22,-7,2,0
+    20,,ball,7,2,,
+    30,8,home,9,3,2,0
+    30,9,home,28,12,1,0
+    30,7,home,20,-18,4,1
+    30,1,away,48,1,0,0
+    30,5,away,22,-7,2,0
+    """
+
+  with_tool(() => {
+    expect offside_rows(input, "--frames 20- --columns 21 --rows 14") == [
+      "     20    77.2%    22.1%       0.7%         227          65                2        1",
+      "     30    85.7%    11.9%       2.4%         252          35                7        -",
+      "    all    81.5%    17.0%       1.5%         479         100                9        1",
+    ]
+
+    expect offside_rows(input, "--frames 30 --columns 21 --rows 14") == [
+      "     30    85.7%    11.9%       2.4%         252          35                7        -",
+      "    all    85.7%    11.9%       2.4%         252          35                7        -",
+    ]
+  })
+}
+
+test "a list that isn't one is a bad option" with scenarios {
+  list = each("50-25", "0,,25", "", " ", "25,", "-25", "-", "9 - 25", "first")
+  with_tool(() => {
+    result = run_frames(list)
+    expect result.exit_code == 2 and result.stdout == ""
+    expect result.stderr.contains("--frames")
+  })
+}
+
+test "a skipped frame still gives the attack, for the picture and for offside" with scenarios {
+  input = """
+    frame,id,team,x,y,vx,vy,attacking,home_direction
+    1,,ball,0,0,,,away,
+    2,,ball,0,0,,,,left
+    3,1,home,47,0,0,0,,
+    3,5,home,25,5,0,0,,
+    3,29,away,38,0,0,0,,
+    3,,ball,0,0,,,,
+    4,,ball,0,0,,,home,right
+    """
+
+  with_tool(() => {
+    row = "      3   100.0%     0.0%       0.0%        7140           0                0        1"
+    expect offside_rows(input, "--frames 3")[0] == row
+    alone = picture_of(3)
+    expect offside_rows(input)[2] == row
+    expect picture_of(3) == alone
+  })
+}
+
+test "a bad line in a skipped frame still refuses the file" with scenarios {
+  with_tool(() => {
+    expect run_frames("25", "{sparse}\n100,9,away,0,0,0,0") == CommandResult {
+      exit_code: 1,
+      stderr: "pitch-control: line 12: player '9' appears twice in frame 100, first on line 8\n",
+    }
+
+    expect not has_picture(25)
+  })
+}

@@ -3,13 +3,14 @@ import cli
 import colors { Color }
 import shading { Rgb, srgb }
 import ./attack { Attack, Direction }
+import ./frame_list { FrameList }
 import ./picture { Style }
 import ./players { Team }
 import ./view { PictureSize }
 import ./control { Model, ReactionTime, Sharpness, Speed }
 import ./pitch { CellCount, Grid, Ground, Pitch, RunOff, Side }
 import ./shares { Threshold }
-import ./tracking { BallName, TeamNames }
+import ./tracking { BallName, FrameNumber, TeamNames }
 
 type TeamName = Text where not it.is_empty(), "can't be empty"
 type TeamColor = Color where it.alpha() == 255, "can't be transparent"
@@ -27,6 +28,7 @@ type TeamColor = Color where it.alpha() == 255, "can't be transparent"
 pub data Options {
   tracking: cli.FileOrDash,  // a UTF-8 CSV file with the columns frame, id, team, x, y, vx and vy
   folder: cli.File,  // where to write a PPM picture of each frame
+  frames: FrameList?,  // just these frames, as in 1200,1810-2060,134000- (all by default)
   reaction_time: ReactionTime = 0.7,  // how long a player takes to change course
   top_speed: Speed = 5.0,  // how fast a player then runs, in meters a second
   sharpness: Sharpness = 4.0,  // the log odds that each second's lead is worth
@@ -53,6 +55,7 @@ pub data Options {
 pub Options is cli.Cli {
   tracking as "TRACKING"
   folder as "FOLDER"
+  frames as "--frames LIST"
   reaction_time as "--reaction-time SECONDS"
   top_speed as "--top-speed SPEED"
   threshold as "--threshold PROBABILITY"
@@ -67,6 +70,10 @@ pub Options is cli.Cli {
   home_color as "--home-color COLOR"
   away_color as "--away-color COLOR"
   size as "--size PIXELS"
+}
+
+pub fn Options.chooses(self, number: FrameNumber) -> Bool {
+  if @frames is some(list) { list.has(number) } else { true }
 }
 
 pub fn Options.model(self) -> Model {
