@@ -1,5 +1,5 @@
 // The list of frames that --frames takes, such as 1200,1810-2060,134000-.
-import ./tracking { FrameNumber }
+import ./tracking { Frame, FrameNumber }
 
 // A frame's number is an Int, so this stands for any number that's too large to be one.
 const past_every_frame: u64 = 1 << 63
@@ -8,6 +8,9 @@ const past_every_frame: u64 = 1 << 63
 pub data Item { typed: Text, first: u64, last: u64 }
 
 pub data FrameList { items: List<Item> }
+
+// An item that matches no frame of the file.
+pub data Unmatched { typed: Text }
 
 pub FrameList is Shown {
   fn text(self) -> Text { @items.map(item => item.typed).join(",") }
@@ -49,3 +52,10 @@ fn runs_backwards(start: Str, end: Str) -> Bool {
 fn Item.has(self, number: FrameNumber) -> Bool { @first <= u64(number) <= @last }
 
 pub fn FrameList.has(self, number: FrameNumber) -> Bool { @items.any(item => item.has(number)) }
+
+// Fails with the first item that matches none of the frames.
+pub fn FrameList.check_matches(self, frames: [Frame]) {
+  for item in @items {
+    if not frames.any(frame => item.has(frame.number)) { fail Unmatched { typed: item.typed } }
+  }
+}

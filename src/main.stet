@@ -1,10 +1,11 @@
-// The command. It exits with 1 if the tracking data is rejected, and with 2 for a bad command line
-// or a file that can't be read or written.
+// The command. It exits with 1 if the tracking data is rejected or has no frame for an item of
+// --frames, and with 2 for a bad command line or a file that can't be read or written.
 import cli
 import io
 import system
 import ./attack { Attack }
 import ./control { Model }
+import ./frame_list { Unmatched }
 import ./offside
 import ./options { Options }
 import ./picture
@@ -32,6 +33,7 @@ fn read_frames(options: Options) -> List<Frame> {
   text = tracking_csv.decode(input)
   frames = tracking_csv.read(text, options.team_names(), options.ground())
   if frames.is_empty() { fail NoFrames {} }
+  if options.frames is some(list) { list.check_matches(frames) }
   frames
 }
 
@@ -207,6 +209,8 @@ fn main() -> u8 {
     match failure {
       Rejected(rejected) => for bad_line in rejected.lines { complain(bad_line.message()) }
       NoFrames(_) => complain("the tracking data has no frames")
+      Unmatched(item) =>
+        complain("'{item.typed}' in --frames matches no frame of the tracking data")
       io.Error(e) => return io.report(2, "pitch-control: {e}")
     }
 

@@ -960,3 +960,100 @@ test "a bad line in a skipped frame still refuses the file" with scenarios {
     expect not has_picture(25)
   })
 }
+
+fn unmatched(item: Str) -> CommandResult {
+  CommandResult {
+    exit_code: 1,
+    stderr: "pitch-control: '{item}' in --frames matches no frame of the tracking data\n",
+  }
+}
+
+test "the first item that matches no frame is named as it was typed" with scenarios {
+  (list, item) = each(
+    ("25,051-099,7", "051-099"),
+    ("0-, 007 ", "007"),
+    ("101-", "101-"),
+    ("0-99999999999999999999,99999999999999999999", "99999999999999999999"),
+  )
+
+  with_tool(() => {
+    expect run_frames(list) == unmatched(item)
+    expect not has_picture(25)
+  })
+}
+
+test "a file's own fault is named before an item that matches no frame" with scenarios {
+  with_tool(() => {
+    expect run_frames("7", header).stderr == "pitch-control: the tracking data has no frames\n"
+    expect run_frames("7", "{header}0,9,,0,0,0,0").stderr
+      == "pitch-control: line 2: player '9' has no team\n"
+  })
+}
+
+type Digit = Int where 0 <= it <= 9
+type Pick = one(Digit) | between(Digit, Digit) | onward(Digit)
+type Picks = List<Pick> where 1 <= it.size <= 3
+
+fn Pick.typed(self) -> Text {
+  match self {
+    :one(number) => "{number}"
+    :between(one, other) => "0{min(one, other)}-{max(one, other)}"
+    :onward(first) => "{first}-"
+  }
+}
+
+fn Pick.has(self, frame: Int) -> Bool {
+  match self {
+    :one(number) => frame == number
+    :between(one, other) => min(one, other) <= frame <= max(one, other)
+    :onward(first) => frame >= first
+  }
+}
+
+test "a chosen frame has the row and picture of a whole run, and no other frame has either" (
+  picks: Picks,
+  said: [Said; 7],
+) with scenarios {
+  numbers = [0, 1, 2, 4, 5, 7, 8]
+  var input = "frame,id,team,x,y,vx,vy,attacking,home_direction\n"
+  for at in List.filled_by(7, at => at).sorted_by(at => said[at].rank) {
+    (team, way) = (said[at].attacking?.name else "", said[at].home_direction?.name else "")
+    frame = numbers[at]
+    input.add(
+      "{breakaway(frame).replace("\n", ",,\n")}{frame},,ball,{6 * frame},0,,,{team},{way}\n"
+    )
+  }
+
+  flags = "--offside --size 100 --columns 5 --rows 3"
+  list = picks.map(pick => pick.typed()).join(", ")
+  with_tool(() => {
+    result = run_command("- out {flags} --frames '{list}'", input: input)
+    if picks.first_where(pick => not numbers.any(frame => pick.has(frame))) is some(slip) {
+      expect result == unmatched(slip.typed())
+      expect not numbers.any(frame => has_picture(frame))
+      return
+    }
+
+    whole = run_command("- whole {flags}", input: input).stdout.lines().map(line => "{line}")
+    var expected: List<Text> = [whole[0]]
+    for at, frame in numbers {
+      if picks.any(pick => pick.has(frame)) {
+        expected.push(whole[at + 1])
+        expect read_file_bytes("whole/frame-00000{frame}.ppm") == picture_of(frame)
+      } else {
+        expect not has_picture(frame)
+      }
+    }
+
+    lines = result.stdout.lines().map(line => "{line}")
+    expect result.exit_code == 0 and lines[..lines.size - 1] == expected
+    for column in 4..8 {
+      expect count_in(lines[expected.size], column)
+        == expected[1..].sum(row => count_in(row, column))
+    }
+  })
+}
+
+fn count_in(row: Str, column: Size) -> Int {
+  row.words().list()[column].to_int() else panic("every frame is judged")
+}

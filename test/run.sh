@@ -33,6 +33,10 @@ awk 'BEGIN { print "frame,id,team,x,y,vx,vy"; while (n < 5000) print n++ ",9,hom
 test -e reported
 expect_text err 'standard output'
 
+expect_exit 1 "$PROGRAM" duel.csv unmatched --frames 1,02-
+expect_text err "'02-' in --frames matches no frame"
+test ! -e unmatched
+
 printf '1,9,away,0,0,0,0\n' >> duel.csv
 expect_exit 1 "$PROGRAM" duel.csv rejected
 expect_text err "line 4: player '9' appears twice"
