@@ -23,12 +23,44 @@ pub FrameList is FromText {
 }
 
 fn read_list(text: Str) -> FrameList? {
+  claim if result is some(list) {
+    every number: FrameNumber {
+      list.has(number) == any piece in text.split(',').list() { names(piece.trim(), number) }
+    }
+  }
+
+  claim if result is some(list) {
+    list.items.map(item => item.typed[..]) == text.split(',').list().map(piece => piece.trim())
+  }
+
   var items = List<Item>()
-  for piece in text.split(',') { items.push(try read_item(piece.trim())) }
+  pieces = text.split(',').list()
+  for done, piece in pieces {
+    invariant items.size == done
+    invariant every at in 0..done {
+      items[at].typed == pieces[at].trim()
+        and every number: FrameNumber { items[at].has(number) == names(pieces[at].trim(), number) }
+    }
+
+    items.push(try read_item(piece.trim()))
+  }
+
   FrameList { items }
 }
 
+// Whether an item's text names a frame. The numbers here have no limit.
+spec fn names(typed: Str, number: FrameNumber) -> Bool {
+  (start, after_dash) = typed.cut('-')
+  end = after_dash else return number == value_of_digits(start.bytes, 10)
+  number >= value_of_digits(start.bytes, 10)
+    and (end.is_empty() or number <= value_of_digits(end.bytes, 10))
+}
+
 fn read_item(typed: Str) -> Item? {
+  claim if result is some(item) {
+    item.typed == typed and every number: FrameNumber { item.has(number) == names(typed, number) }
+  }
+
   (start, after_dash) = typed.cut('-')
   first = try read_number(start)
   end = after_dash else return Item { typed, first, last: first }
@@ -53,8 +85,21 @@ fn Item.has(self, number: FrameNumber) -> Bool { @first <= u64(number) <= @last 
 
 pub fn FrameList.has(self, number: FrameNumber) -> Bool { @items.any(item => item.has(number)) }
 
+pub spec fn Item.matches(self, frames: [Frame]) -> Bool {
+  any frame in frames { @first <= u64(frame.number) <= @last }
+}
+
 // Fails with the first item that matches none of the frames.
 pub fn FrameList.check_matches(self, frames: [Frame]) {
+  claim succeeds == every item in @items { item.matches(frames) }
+  claim if fails Unmatched(slip) {
+    any at, item in @items {
+      slip.typed == item.typed
+        and not item.matches(frames)
+        and every earlier in @items[..at] { earlier.matches(frames) }
+    }
+  }
+
   for item in @items {
     if not frames.any(frame => item.has(frame.number)) { fail Unmatched { typed: item.typed } }
   }

@@ -5,7 +5,7 @@ import io
 import system
 import ./attack { Attack }
 import ./control { Model }
-import ./frame_list { Unmatched }
+import ./frame_list { FrameList, Unmatched }
 import ./offside
 import ./options { Options }
 import ./picture
@@ -20,6 +20,10 @@ type NoFrames {}
 fn read_frames(options: Options) -> List<Frame> {
   claim if succeeds {
     last tracking_csv.read returned frames and identical(result, frames)
+  }
+
+  claim if succeeds and options.frames is some(list) {
+    every item in list.items { item.matches(result) }
   }
 
   // The file is judged by the pitch and the run-off that the options give.
@@ -56,9 +60,15 @@ spec fn is_last_said(attack: Attack, frames: [Frame], options: Options) -> Bool 
     and attack.home_direction == (directions.last() else options.home_direction)
 }
 
-// The positions of the chosen frames among them all, in order.
-spec fn chosen_in(frames: [Frame], options: Options) -> [Int] {
-  range_list(0, frames.size).filter(at => options.chooses(frames[at].number))
+spec fn count_chosen(frames: [Frame], options: Options) -> Int {
+  frames.count(frame => options.chooses(frame.number))
+}
+
+// Whether the frame at a position is the next chosen one, after `done` others.
+spec fn is_next_chosen(at: Int, done: Int, frames: [Frame], options: Options) -> Bool {
+  0 <= at < frames.size
+    and options.chooses(frames[at].number)
+    and count_chosen(frames[..at], options) == done
 }
 
 // Whether each count is the sum of those of the frames that have been counted so far.
@@ -72,7 +82,8 @@ spec fn is_sum_of_frames(tally: Tally) -> Bool {
 fn print_line(line: Str) { io.write_stdout("{line}\n") }
 
 fn run(options: Options) {
-  // No picture is written, and no row printed, until all of the data has been accepted.
+  // Nothing is written or printed until all of the data has been accepted, and matches --frames.
+  claim before io.make_folders(_, _) { read_frames returned _ }
   claim before io.save(_, _, _) { read_frames returned _ }
   claim before io.write_stdout(_) { read_frames returned _ }
   claim Console.print never called
@@ -82,10 +93,12 @@ fn run(options: Options) {
   // or of them all if there's no verdict.
   claim before picture.paint(surface, players, attack, _, ball, verdict) {
     last read_frames returned frames
-      and chosen_in(frames, options).get(picture.paint.calls.size) is some(at)
-      and identical(players, frames[at].players)
-      and identical(ball, frames[at].ball)
-      and is_last_said(attack, frames[..at + 1], options)
+      and (any at, frame in frames {
+        is_next_chosen(at, picture.paint.calls.size, frames, options)
+          and identical(players, frame.players)
+          and identical(ball, frame.ball)
+          and is_last_said(attack, frames[..at + 1], options)
+      })
       and last Model.surface(_, modeled, _) returned made
       and identical(modeled, verdict?.onside else players)
       and identical(made, surface)
@@ -132,30 +145,35 @@ fn run(options: Options) {
     row = report.row.calls.size
     cells = tally.home + tally.away + tally.contested
     last read_frames returned frames
-      and if chosen_in(frames, options).get(row) is some(at) {
-        label == "{frames[at].number}" and last Tally.of returned tally and cells == points
+      and if row < count_chosen(frames, options) {
+        (any at, frame in frames {
+          is_next_chosen(at, row, frames, options) and label == "{frame.number}"
+        })
+          and last Tally.of returned tally
+          and cells == points
       } else {
         label == "all"
           and is_sum_of_frames(tally)
-          and cells == points * chosen_in(frames, options).size
+          and cells == points * count_chosen(frames, options)
       }
   }
 
   claim if succeeds {
     last read_frames returned frames
-      and picture.paint.calls.size == chosen_in(frames, options).size
-      and Model.surface.calls.size == chosen_in(frames, options).size
-      and report.row.calls.size == chosen_in(frames, options).size + 1
+      and picture.paint.calls.size == count_chosen(frames, options)
+      and Model.surface.calls.size == count_chosen(frames, options)
+      and report.row.calls.size == count_chosen(frames, options) + 1
   }
 
   // The command only succeeds if it has saved as many pictures as there are chosen frames.
   claim if succeeds {
     last read_frames returned frames
-      and io.save.calls.size == chosen_in(frames, options).size
+      and io.save.calls.size == count_chosen(frames, options)
       and io.save never failed
   }
 
   frames = read_frames(options)
+  prove are_near(frames, options)
   folder = options.folder.path()
   io.make_folders(folder)
 
@@ -163,7 +181,7 @@ fn run(options: Options) {
   var overall = Tally {}, overall_offside: Size? = none, attack = options.attack()
   spec var done = 0
   for at, frame in frames {
-    invariant done == chosen_in(frames[..at], options).size
+    invariant done == count_chosen(frames[..at], options)
     invariant picture.paint.calls.size == done and Model.surface.calls.size == done
     invariant io.save.calls.size == done and io.save never failed
     invariant report.row.calls.size == done and is_sum_of_frames(overall)
@@ -173,6 +191,7 @@ fn run(options: Options) {
     // A skipped frame may still say who attacks in those that follow.
     attack = frame.attack(fallback: attack)
     if not options.chooses(frame.number) { continue }
+    prove is_next_chosen(at, done, frames, options) and done < count_chosen(frames, options)
     spec done += 1
 
     players = frame.players
@@ -202,6 +221,7 @@ fn complain(message: Str) { Log.line("pitch-control: {system.unquoted_line(messa
 
 fn main() -> u8 {
   claim if tracking_csv.read failed _ { result == 1 }
+  claim if FrameList.check_matches failed _ { result == 1 }
   claim if run failed _ { result != 0 }
 
   options = cli.read<Options>("pitch-control") catch e { return cli.report(e) }

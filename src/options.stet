@@ -73,6 +73,9 @@ pub Options is cli.Cli {
 }
 
 pub fn Options.chooses(self, number: FrameNumber) -> Bool {
+  claim if @frames is none { result }
+  claim if @frames is some(list) { result == list.has(number) }
+
   if @frames is some(list) { list.has(number) } else { true }
 }
 
