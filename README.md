@@ -46,6 +46,30 @@ A frame is *judged* if its ball is on the pitch, lines included, and it has at l
 
 A judged frame's picture shows the line in yellow dashes, from touchline to touchline. An offside player keeps their disc and arrow, and is marked with a black cross.
 
+## Choosing frames
+A picture is nearly 3 MB, so a whole match would take about 400 GB. `--frames` takes one or more items, separated by commas, as in `--frames 1200,1810-2060,134000-`.
+
+| Item | Chooses |
+|-|-|
+| `N` | the frame with that number in the `frame` column |
+| `A-B` | every frame from A to B, both included. The file needn't have A or B, and may have gaps between them |
+| `A-` | every frame from A on |
+
+    tmp/main examples/counterattack.csv out/chosen --frames 0,40-
+
+```
+  frame     home     away  contested  home_cells  away_cells  contested_cells
+      0    56.4%    36.5%       7.1%        4024        2608              508
+     50    64.6%    28.3%       7.1%        4612        2020              508
+    all    60.5%    32.4%       7.1%        8636        4628             1016
+```
+
+The numbers are whole, 0 or more, and may have leading zeros. Spaces around an item are ignored. Items may overlap and come in any order, and the frames still come out once each, in order of their numbers.
+
+The other frames get no row and no picture, and take no time to model or paint. The `all` row covers just the chosen frames, in its `offside` column too. A picture is still named by its frame's own number, and other files in the folder stay. The whole file is still read, so a bad line in a skipped frame refuses it, and a skipped frame's `attacking` and `home_direction` carry on to later ones. A chosen frame's row and picture are therefore those that a whole run would give it.
+
+An empty list, an empty item, a range that runs backwards, or anything else that isn't one of the three forms, is a bad option, and the command exits with 2. An item that matches no frame of the file is probably a slip, so the command names the first such item as it was typed, prints no table, writes nothing and exits with 1.
+
 ## The input
 A CSV file, or `-` for standard input, with a row for each player in each frame, and perhaps one for the ball.
 
@@ -73,16 +97,19 @@ Proved:
 - Every grid point is inside the pitch, within a nanometer of its cell's center, and there are columns times rows of them.
 - A team's time at a point is that of its quickest player who isn't left out. The formula for a player's time is only tested.
 - Each team's count is the number of cells where it's above the threshold. With the contested cells, a frame's counts add up to the number of points.
-- The `all` row's counts are the sums of the frames' counts, and add up to the number of points times the number of frames.
+- The `all` row's counts are the sums of the chosen frames' counts, and add up to the number of points times the number of those frames.
 - The three shares are never negative, and add up to exactly 100%. Printing the counts and the shares is only tested.
 - No picture or row of the table comes from a file with a player more than a nanometer beyond the run-off of the options' pitch, and a row isn't bad for a position within it. That a limit with decimals, such as 45.35, is met exactly is only tested.
 - One row with no team, with a player beyond the run-off, with the frame and id of a player above it, or with a frame's second ball, is enough to refuse the file, and its line is in the list of bad lines, unless the file isn't UTF-8, the header is refused or broken CSV comes first. The command then exits with 1, before any picture or row of the table. Printing the list is only tested.
 - A UTF-8 file whose header is accepted, whose CSV is unbroken and whose rows are all good is read without complaint, and no other file is. Its frames come out once each and in order, with exactly their rows' players, the ball of their own ball row or else none, and the attacking team and direction that those rows give.
-- Each frame is painted with its own players and ball, and counted with those players who aren't left out, on the pitch and grid that the options give. Its attacking team and its direction are each the last that the file gives at or before that frame, or else the options'.
+- A `--frames` list that's accepted chooses just the frames that its items name, however large the numbers. Without the option, every frame is chosen. Which lists are accepted is only tested.
+- In a run that gets to its end, each chosen frame is painted once and gets one row, in order, and no other frame is modeled, painted or given a row.
+- A list is refused for a file just if one of its items matches no frame, and then it's for the first such item. The command exits with 1, before it makes the folder or gives any picture or row. Printing the item is only tested.
+- Each chosen frame is painted with its own players and ball, and counted with those players who aren't left out, on the pitch and grid that the options give. Its attacking team and its direction are each the last that the file gives at or before that frame, even in a skipped one, or else the options'.
 - Without `--offside`, nobody is left out, and the probabilities come from the players alone. With it, a frame is judged just if its ball is on the pitch and it has two defenders, and by the attack of its picture.
 - No defender is ever left out, nor an attacker who's on the ball, or level with or behind the halfway line, the ball or the second-last defender. In a judged frame, every other attacker is. Being on the ball allows a picometer for rounding, and that this covers an exact 2 meters with decimals is only tested.
 - Leaving offside players out never gets the attackers to a point sooner, and never changes the defenders' time. That their probability therefore never rises is only tested.
-- A run that gets to its end has saved as many pictures as there are frames, and one that stops at a failure doesn't exit with 0.
+- A run that gets to its end has saved as many pictures as there are chosen frames, and one that stops at a failure doesn't exit with 0.
 - In every picture, the mapping between the pitch and the pixels puts the attack from left to right, with its left wing at the top. That holds for where things are drawn, down to a centimeter on the pitch, and for the place that a pixel takes its color from. What's painted there is only tested.
 
 The proofs about the file start from the rows that the CSV library reads. Dropping the spaces around quotes, matching the header's names, finding a row's cells by them, and counting the line that a row is on, are only tested.

@@ -1057,3 +1057,13 @@ test "a chosen frame has the row and picture of a whole run, and no other frame 
 fn count_in(row: Str, column: Size) -> Int {
   row.words().list()[column].to_int() else panic("every frame is judged")
 }
+
+test "the README's example of choosing frames prints its table" with scenarios {
+  with_tool(() => {
+    expect run_command("- out --size 100 --frames 0,40-", input: counterattack) == table_of([
+      "      0    56.4%    36.5%       7.1%        4024        2608              508",
+      "     50    64.6%    28.3%       7.1%        4612        2020              508",
+      "    all    60.5%    32.4%       7.1%        8636        4628             1016",
+    ])
+  })
+}

@@ -25,6 +25,11 @@ type TeamColor = Color where it.alpha() == 255, "can't be transparent"
 // defender, and over 2 meters from the ball. Level is onside, and past the goal line is level with
 // it. The table's last column counts the offside players, or has - if the frame wasn't judged.
 // Pictures show the ball in white, the offside line dashed, and a black cross on offside players.
+// --frames takes items separated by commas: N is that frame, A-B is those from A to B, both
+// included, and A- is those from A on. Items may overlap, come in any order, and have leading zeros
+// and spaces around them. A malformed list or a backwards range exits with 2, and an item that
+// matches no frame exits with 1. Other frames get no row or picture, and aren't in the all row, but
+// their lines are still checked, and may still give the attack.
 pub data Options {
   tracking: cli.FileOrDash,  // a UTF-8 CSV file with the columns frame, id, team, x, y, vx and vy
   folder: cli.File,  // where to write a PPM picture of each frame

@@ -44,8 +44,13 @@ expect_table 1 100000000
 test "$(wc -c < finest/frame-000000.ppm)" -eq $((18 + 10000 * 6829 * 3))
 rm -r finest
 
-# A whole match, whose last line repeats an id.
+# Ten seconds of a whole match, and its last frames.
 frames 135000 > match.csv
+"$PROGRAM" match.csv goal --size 100 --frames 1200,1810-2060,134990- > table
+expect_table 262 7140
+test "$(ls goal | wc -l)" -eq 262
+
+# The same match, whose last line repeats an id.
 code=0
 { cat match.csv; echo 5,3,home,0,0,0,0; } | "$PROGRAM" - match 2> errors || code=$?
 test "$code" -eq 1
