@@ -92,34 +92,50 @@ A line is bad if its player stands more than the run-off beyond a goal line or a
 If any line is bad, the command lists the bad lines by number, writes nothing and exits with 1. If the file isn't UTF-8, it names only the first line with such a byte, and no other fault. It exits with 2 for a bad option, or a file that can't be read or written. That includes the table, so a closed pipe, as after `| head`, ends the run with a message.
 
 ## What's proved and what's tested
-Proved:
+The proofs start from the options as read, and from the rows that the CSV library gives. They end at the numbers for the table, and at what's handed over to be painted. Reading, printing and painting are only tested, except where a rule below says more.
+
+### Proved
+The probabilities and the table:
 - At every grid point, the two teams' probabilities sum to exactly one.
 - Every grid point is inside the pitch, within a nanometer of its cell's center, and there are columns times rows of them.
-- A team's time at a point is that of its quickest player who isn't left out. The formula for a player's time is only tested.
+- A team's time at a point is that of its quickest player who isn't left out.
 - Each team's count is the number of cells where it's above the threshold. With the contested cells, a frame's counts add up to the number of points.
 - The `all` row's counts are the sums of the chosen frames' counts, and add up to the number of points times the number of those frames.
-- The three shares are never negative, and add up to exactly 100%. Printing the counts and the shares is only tested.
-- No picture or row of the table comes from a file with a player more than a nanometer beyond the run-off of the options' pitch, and a row isn't bad for a position within it. That a limit with decimals, such as 45.35, is met exactly is only tested.
-- One row with no team, with a player beyond the run-off, with the frame and id of a player above it, or with a frame's second ball, is enough to refuse the file, and its line is in the list of bad lines, unless the file isn't UTF-8, the header is refused or broken CSV comes first. The command then exits with 1, before any picture or row of the table. Printing the list is only tested.
-- A UTF-8 file whose header is accepted, whose CSV is unbroken and whose rows are all good is read without complaint, and no other file is. Its frames come out once each and in order, with exactly their rows' players, the ball of their own ball row or else none, and the attacking team and direction that those rows give.
-- A `--frames` list that's accepted chooses just the frames that its items name, however large the numbers. Without the option, every frame is chosen. Which lists are accepted is only tested.
-- In a run that gets to its end, each chosen frame is painted once and gets one row, in order, and no other frame is modeled, painted or given a row.
-- A list is refused for a file just if one of its items matches no frame, and then it's for the first such item. The command exits with 1, before it makes the folder or gives any picture or row. Printing the item is only tested.
-- Each chosen frame is painted with its own players and ball, and counted with those players who aren't left out, on the pitch and grid that the options give. Its attacking team and its direction are each the last that the file gives at or before that frame, even in a skipped one, or else the options'.
-- Without `--offside`, nobody is left out, and the probabilities come from the players alone. With it, a frame is judged just if its ball is on the pitch and it has two defenders, and by the attack of its picture.
-- No defender is ever left out, nor an attacker who's on the ball, or level with or behind the halfway line, the ball or the second-last defender. In a judged frame, every other attacker is. Being on the ball allows a picometer for rounding, and that this covers an exact 2 meters with decimals is only tested.
-- Leaving offside players out never gets the attackers to a point sooner, and never changes the defenders' time. That their probability therefore never rises is only tested.
-- A run that gets to its end has saved as many pictures as there are chosen frames, and one that stops at a failure doesn't exit with 0.
-- In every picture, the mapping between the pitch and the pixels puts the attack from left to right, with its left wing at the top. That holds for where things are drawn, down to a centimeter on the pitch, and for the place that a pixel takes its color from. What's painted there is only tested.
+- The three shares are never negative, and add up to exactly 100%. That each share matches its count is only tested.
 
-The proofs about the file start from the rows that the CSV library reads. Dropping the spaces around quotes, matching the header's names, finding a row's cells by them, and counting the line that a row is on, are only tested.
+The file:
+- One bad row is enough to refuse the file. The command then exits with 1, before any picture or row of the table.
+- A row is in the list of bad lines if it has no team, repeats an id in its frame, is a frame's second ball, or has a player beyond the run-off. The exceptions are a file that isn't UTF-8, a refused header, and broken CSV above the row.
+- No picture or row of the table comes from a file with a player more than a nanometer beyond the run-off, and a position within the run-off never makes a row bad.
+- If the header is accepted, the CSV is unbroken and every row is good, no line is called bad.
+- An accepted file's frames come out once each and in order. Each has exactly the players, the ball, the attacking team and the direction that its own rows give.
 
-Checked on every call: the team that arrives sooner gets at least an even chance.
+Choosing frames:
+- An accepted `--frames` list chooses just the frames that its items name, however large the numbers. Without the option, every frame is chosen.
+- If an item matches no frame, the command stops before it makes the folder or gives any picture or row. The check picks the first such item, and the exit code is then 1.
+- In a run that gets to its end, each chosen frame is painted and counted once, in order, and no other frame is modeled, painted or counted. There are as many saves as chosen frames. That each frame's row is printed, and its picture saved under its own name, is only tested.
+- A run that stops at a failure doesn't exit with 0.
 
-Only tested:
-- The probabilities' values, and the blend at each pixel, which are both compared with plain models.
+Offside:
+- Without `--offside`, nobody is left out, and the probabilities come from the players alone.
+- With it, a frame is judged exactly when its ball is on the pitch and it has at least two defenders. The attackers and their direction are those of its picture.
+- No defender is ever left out, nor an attacker who's on the ball, or level with or behind the halfway line, the ball or the second-last defender. In a judged frame, every other attacker is.
+- Leaving offside players out never gets the attackers to a point sooner, and never changes the defenders' time. That the attackers' probability therefore never rises is only tested.
+
+The pictures:
+- Each chosen frame is painted from its own players and ball. Its colors and its counts come from the same probabilities, on the pitch and grid that the options give.
+- A picture's attacking team and direction are each the last that the file gives at or before its frame, even in a skipped one, or else the options'.
+- Every picture's mapping between the pitch and the pixels puts the attack from left to right, with its left wing at the top. That the colors, the players and the ball land where that mapping says is only tested.
+
+### Checked on every call
+The team that arrives sooner gets at least an even chance.
+
+### Only tested
+- That a good file and a good `--frames` list lead to a finished run. The proofs would allow the command to refuse them.
+- Reading the options: which values and lists are accepted, and that the model's settings, the names of the teams and the ball, the colors and the size take effect.
+- Reading the file into rows: refusing one that isn't UTF-8, which headers are accepted, dropping the spaces around quotes, finding a row's cells, and counting lines.
+- The formula for a player's time, the probabilities' values and the blend at each pixel, which are compared with plain models.
+- That limits with decimals are met exactly, as for a player at a run-off's limit of 45.35, or just 2 meters from the ball.
 - The `offside` column, and its sum.
-- The players, their arrows and crosses, the ball, the offside line, the markings and the arrow above the pitch, and saving each picture under its frame's name.
-- Reading the options, and that the model's settings, the names of the teams and the ball, the colors and the size take effect.
-- Refusing a file that isn't UTF-8, and the line that's named for it.
-- The wording of messages, and that a refused file's list has no good line in it.
+- All that's drawn: the players, their arrows and crosses, the ball, the offside line, the markings and the arrow above the pitch.
+- Printing the table and the messages, and that the list of bad lines has no good line in it.
