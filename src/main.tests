@@ -1067,3 +1067,40 @@ test "the README's example of choosing frames prints its table" with scenarios {
     ])
   })
 }
+
+const coarse = "- out --columns 21 --rows 14 --size 200"
+
+test "a column headed Home Direction gives the direction" with scenarios {
+  input = """
+    frame,id,team,x,y,vx,vy,Home Direction
+    0,1,home,47,0,0,0,left
+    0,5,home,20,6,-3,0,
+    0,10,home,-11,5,-6,-1,
+    0,9,home,-38,-5,-6,2,
+    0,21,away,-47,0,0,0,
+    0,25,away,-25,-5,-4,1,
+    0,,ball,-12,4,,,
+    """
+
+  with_tool(() => {
+    expect offside_rows(input, "--columns 21 --rows 14") == [
+      "      0    68.4%    29.9%       1.7%         201          88                5        1",
+      "    all    68.4%    29.9%       1.7%         201          88                5        1",
+    ]
+  })
+}
+
+test "two spellings of home_direction are one column given twice" with scenarios {
+  input = """
+    frame,id,team,x,y,vx,vy,home_direction,home-direction
+    0,9,home,16,2,6,-2,left,right
+    0,21,away,47,0,0,0,,
+    """
+
+  with_tool(() => {
+    expect run_command(coarse, input: input) == CommandResult {
+      exit_code: 1,
+      stderr: "pitch-control: line 1: there's more than one column called 'home_direction'\n",
+    }
+  })
+}
