@@ -357,3 +357,45 @@ test "a ball's row is held to the same attack as the others, and the ball can't 
     "line 5: y has to be a number from -1000000 to 1000000, but it's ''",
   ]
 }
+
+// What may stand between the two words of a column's name.
+table Joint  | text: Str  | is_known: Bool {
+  underscore | "_"        | true
+  space      | " "        | true
+  hyphen     | "-"        | true
+  dot        | "."        | true
+  nothing    | ""         | true
+  tab        | "\t"       | false
+  slash      | "/"        | false
+  two_spaces | "  "       | false
+  two_marks  | "_-"       | false
+  long_dash  | "\u{2013}" | false
+  letter     | "s"        | false
+}
+
+data Heading { joint: Joint, is_capitalized: Bool, is_padded: Bool, direction: Direction }
+type Headings = List<Heading> where it.size <= 3
+
+fn Heading.text(self) -> Text {
+  name = "home{@joint.text}{if @is_capitalized { "Direction" } else { "direction" }}"
+  if @is_padded { " {name}\t" } else { name }
+}
+
+test "the direction comes from the one column that spells its name, in any known way" (
+  headings: Headings,
+) {
+  text = "frame,id,team,x,y,vx,vy{headings.map(heading => ",{heading.text()}").join("")}\n"
+    + "1,9,home,0,0,0,0{headings.map(heading => ",{heading.direction.name}").join("")}"
+  known = headings.filter(heading => heading.joint.is_known)
+  if known.size > 1 {
+    expect complaints(text) == ["line 1: there's more than one column called 'home_direction'"]
+  } else {
+    expect read(text, TeamNames {}, usual)[0].home_direction == known.first()?.direction
+  }
+}
+
+test "no other name is guessed at" {
+  name =
+    each("v_x", "v x", "at-tacking", "direction", "home_dir", "ho me_direction", "homedirection_")
+  expect complaints("frame,id,team,x,y,vx,vy,{name}\n1,9,home,0,0,0,0,nonsense") == []
+}
