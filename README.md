@@ -83,6 +83,8 @@ A CSV file, or `-` for standard input, with a row for each player in each frame,
 | `attacking` (optional) | the attacking team, named as in `team` |
 | `home_direction` (optional) | `left` or `right`, the way that home plays |
 
+In the name `home_direction`, the underscore may be one space, hyphen or dot, or be left out, as in `homeDirection`. Two spellings in one header are the same column given twice, which refuses the file. No other name is guessed at.
+
 A row is the ball's if its `team` is `ball`, or the name that you give to `--ball` instead, which can't be blank or a team's. The ball isn't a player, so its `id`, `vx` and `vy` are ignored and may be blank, and the run-off doesn't apply. Its `x` and `y` are numbers within a million of 0, or both blank if the cameras lost it, and then the frame has no ball. It never carries over from another frame. One blank alone is a bad line, and so is a frame's second ball row, even if either is blank or bad. The row may give `attacking` and `home_direction`, but `attacking` can't name the ball. In a frame with only a ball row, every cell is contested. Without `--offside`, the ball is only drawn.
 
 A frame that doesn't give `attacking` takes it from the nearest lower-numbered frame that does, in whatever order the rows come. So does `home_direction`, separately. Nothing carries backwards: until the first frame that gives a column, `--attacking` (home by default) or `--home-direction` (right by default) serves.

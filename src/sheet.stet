@@ -3,13 +3,12 @@
 // would stop for good at a row with the wrong number of cells.
 import csv
 
-// The names are in lower case, with no spaces around them.
 pub type Reader { rows: csv.Reader, pub readonly names: List<Text> }
 
-// Returns a reader that has just read the header.
-pub fn Reader.new(text: Str) -> Reader {
+// Returns a reader that has just read the header. `name_of` gives the column that a heading names.
+pub fn Reader.new(text: Str, name_of: fn(Str) -> Text) -> Reader {
   var rows = csv.reader(text, ',')
-  names: List<Text> = if rows.next() { rows.row.map(name => name.trim().lower_ascii()) } else { [] }
+  names: List<Text> = if rows.next() { rows.row.map(heading => name_of(heading)) } else { [] }
   Reader { rows, names }
 }
 

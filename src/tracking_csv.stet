@@ -14,6 +14,11 @@ import ./tracking { Frame, FrameNumber, TeamNames, Tracking, differ }
 const required_columns: List<Text> = ["frame", "id", "team", "x", "y", "vx", "vy"]
 const optional_columns: List<Text> = ["attacking", "home_direction"]
 
+// The other ways to write home_direction.
+const direction_spellings: List<Text> = [
+  "home direction", "home-direction", "home.direction", "homedirection",
+]
+
 pub data Rejected { lines: List<BadLine> }
 
 // Returns the file as text, or fails with just the first line that isn't UTF-8.
@@ -142,8 +147,13 @@ fn to_strict_csv(text: Str) -> Text {
   csv.repair(text, ',', csv.Leniency { trim_around_quotes: true })
 }
 
+fn column_name(heading: Str) -> Text {
+  name = heading.trim().lower_ascii()
+  if direction_spellings.has(name) { "home_direction" } else { name }
+}
+
 fn rows_of(text: Str) -> sheet.Reader {
-  rows = sheet.Reader.new(text)
+  rows = sheet.Reader.new(text, column_name)
   missing = required_columns.filter(name => not rows.names.has(name))
   repeated = (required_columns + optional_columns).filter(
     name => rows.names.count(other => other == name) > 1
