@@ -1104,3 +1104,24 @@ test "two spellings of home_direction are one column given twice" with scenarios
     }
   })
 }
+
+// What a run prints on standard error if that many chosen frames are short.
+fn warning(count: Int, first: Int) -> Text {
+  "pitch-control: warning: a team has fewer than 11 players in {count}"
+    + " {if count == 1 { "frame" } else { "frames" }}, starting with frame {first}\n"
+}
+
+test "a file that has lost its last lines gets its table, and a warning" with scenarios {
+  text = counterattack.utf8_lossy()
+  lines = text.lines()
+  with_tool(() => {
+    expect run_command(coarse, input: lines[..lines.size - 6].join("\n")) == CommandResult {
+      stdout: "  frame     home     away  contested  home_cells  away_cells  contested_cells\n"
+        + "      0    55.8%    36.1%       8.1%         164         106               24\n"
+        + "     25    61.6%    28.9%       9.5%         181          85               28\n"
+        + "     50    83.3%    13.9%       2.8%         245          41                8\n"
+        + "    all    66.9%    26.3%       6.8%         590         232               60\n",
+      stderr: warning(1, first: 50),
+    }
+  })
+}
