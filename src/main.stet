@@ -78,6 +78,13 @@ spec fn is_sum_of_frames(tally: Tally) -> Bool {
     and tally.contested == Tally.of.calls.sum(call => call.result?.contested else 0)
 }
 
+// Whether a frame is chosen, and either team has fewer than 11 players in it.
+spec fn needs_warning(frame: Frame, options: Options) -> Bool {
+  options.chooses(frame.number)
+    and (frame.players.count(player => player.team == :home) < 11
+      or frame.players.count(player => player.team == :away) < 11)
+}
+
 // Console.print would end the program quietly at a closed pipe, with pictures still to write.
 fn print_line(line: Str) { io.write_stdout("{line}\n") }
 
@@ -170,6 +177,13 @@ fn run(options: Options) {
     last read_frames returned frames
       and io.save.calls.size == count_chosen(frames, options)
       and io.save never failed
+  }
+
+  // A run that succeeds warns exactly when a chosen frame is short, and then only once.
+  claim if succeeds {
+    last read_frames returned frames
+      and Log.line.calls.size
+        == if frames.any(frame => needs_warning(frame, options)) { 1 } else { 0 }
   }
 
   frames = read_frames(options)

@@ -1125,3 +1125,57 @@ test "a file that has lost its last lines gets its table, and a warning" with sc
     }
   })
 }
+
+// How many players a team has in a frame.
+table Squad | size: Int {
+  absent    | 0
+  one_down  | 10
+  full      | 11
+  one_over  | 12
+}
+
+data Lineup { home: Squad, away: Squad, is_chosen: Bool, rank: Few }
+
+// Frames 0, 5, 10 and so on, in the order of their ranks. Each has a ball, and all but one of
+// home's players are offside if it's judged.
+fn file_of(lineups: [Lineup]) -> Text {
+  var text = header
+  for at in List.filled_by(lineups.size, at => at).sorted_by(at => lineups[at].rank) {
+    text.add("{5 * at},,ball,0,0,,\n")
+    for id in 0..lineups[at].home.size { text.add("{5 * at},h{id},home,{4 * id},{at},0,0\n") }
+    for id in 0..lineups[at].away.size { text.add("{5 * at},a{id},away,{-id},-9,0,0\n") }
+  }
+
+  text
+}
+
+// The numbers of the frames whose lineups pass a test.
+fn numbers_of(lineups: [Lineup], passes: fn(Lineup) -> Bool) -> List<Int> {
+  List.filled_by(lineups.size, at => at).filter(at => passes(lineups[at])).map(at => 5 * at)
+}
+
+type Lineups = List<Lineup> where it.size <= 4 and it.any(lineup => lineup.is_chosen)
+
+fn run_lineups(lineups: Lineups, flags: Str) -> CommandResult {
+  list =
+    numbers_of(lineups, lineup => lineup.is_chosen).map(number => "{number}").reversed().join(",")
+  run_command(
+    "- out --size 100 --columns 5 --rows 3 --frames {list} {flags}",
+    input: file_of(lineups),
+  )
+}
+
+test "the warning counts just the chosen frames that are short, and names the lowest" (
+  lineups: Lineups,
+) with scenarios {
+  flags = each("", "--offside")
+  short = numbers_of(lineups, lineup => {
+    lineup.is_chosen and [lineup.home, lineup.away].any(squad => squad is :absent | :one_down)
+  })
+
+  with_tool(() => {
+    result = run_lineups(lineups, flags)
+    expect result.exit_code == 0
+    expect result.stderr == if short.min() is some(first) { warning(short.size, first) } else { "" }
+  })
+}
