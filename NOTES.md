@@ -16,6 +16,7 @@ None.
 10. `--offside` never raises the attackers' probability at any point.
 11. Without `--offside`, the ball's place never changes a probability.
 12. Each chosen frame gets exactly one row and one picture, and no other frame gets either. Without `--frames`, every frame is chosen.
+13. A run that succeeds warns exactly when a chosen frame is short.
 
 ## Other rules
 - Rows may come in any order, and frames are printed in order of their numbers. Other columns are ignored, even if they share a name, but a column that's used can't be given twice.
@@ -35,6 +36,7 @@ None.
 - Any of a frame's lines may fill in `attacking` and `home_direction`, but a line that contradicts an earlier one is rejected. A rejected line says nothing about the attack. A frame may differ from the frame before it.
 - If a frame has only one team's players, that team controls the whole pitch. So do the defenders, if every attacker is offside.
 - A frame whose only row is a lost ball's is still a frame, with a row in the table and a picture.
+- A frame with no players is short, so half time is warned of. A run that fails gives no warning.
 - The 2 meters of being on the ball allow a picometer for rounding, so that a player at 33.7 is on a ball at 31.7.
 - Players in the run-off count, even if they're outside the picture. A velocity may be above the top speed.
 - The run-off's limit is rounded to a nanometer where that widens it, so that with `--length 90.1 --run-off 0.3`, an x of 45.35 is exactly at it.

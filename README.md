@@ -93,6 +93,13 @@ A line is bad if its player stands more than the run-off beyond a goal line or a
 
 If any line is bad, the command lists the bad lines by number, writes nothing and exits with 1. If the file isn't UTF-8, it names only the first line with such a byte, and no other fault. It exits with 2 for a bad option, or a file that can't be read or written. That includes the table, so a closed pipe, as after `| head`, ends the run with a message.
 
+## Missing players
+A missing player's space goes to others, in a table that looks right. A frame is *short* if either team has fewer than 11 players in it, offside players included. If any chosen frame is short, a run that succeeds ends with one line on standard error, which counts those frames and names the lowest-numbered:
+
+    pitch-control: warning: a team has fewer than 11 players in 1 frame, starting with frame 50
+
+The warning changes no row, picture or exit code. The command can't tell why a player is missing, so **a sending-off or a small-sided game is warned of too.**
+
 ## What's proved and what's tested
 The proofs start from the options as read, and from the rows that the CSV library gives. They end at the numbers for the table, and at what's handed over to be painted. Reading, printing and painting are only tested, except where a rule below says more.
 
@@ -117,6 +124,7 @@ Choosing frames:
 - If an item matches no frame, the command stops before it makes the folder or gives any picture or row. The check picks the first such item, and the exit code is then 1.
 - In a run that gets to its end, each chosen frame is painted and counted once, in order, and no other frame is modeled, painted or counted. There are as many saves as chosen frames. That each frame's row is printed, and its picture saved under its own name, is only tested.
 - A run that stops at a failure doesn't exit with 0.
+- A run that gets to its end exits with 0. It has written one line on standard error if a chosen frame is short, and none otherwise. The line's words, with its count and its frame, are only tested.
 
 Offside:
 - Without `--offside`, nobody is left out, and the probabilities come from the players alone.

@@ -12,7 +12,7 @@ import ./picture
 import ./pitch { Pitch }
 import ./report
 import ./shares { Tally }
-import ./tracking { Frame }
+import ./tracking { Frame, full_team }
 import ./tracking_csv { Rejected }
 
 type NoFrames {}
@@ -229,6 +229,23 @@ fn run(options: Options) {
   }
 
   print_line(report.row("all", overall, overall_offside, options.offside))
+  warn_of_short_frames(frames, options)
+}
+
+fn warn_of_short_frames(frames: [Frame], options: Options) {
+  claim Log.line.calls.size
+    == if frames.any(frame => needs_warning(frame, options)) { 1 } else { 0 }
+
+  short = frames.filter_map(frame => {
+    if options.chooses(frame.number) and frame.is_short() { frame.number } else { none }
+  })
+
+  first = short.min() else return
+  noun = if short.size == 1 { "frame" } else { "frames" }
+  complain(
+    "warning: a team has fewer than {full_team} players in {short.size} {noun},"
+      + " starting with frame {first}"
+  )
 }
 
 fn complain(message: Str) { Log.line("pitch-control: {system.unquoted_line(message)}") }
@@ -237,6 +254,7 @@ fn main() -> u8 {
   claim if tracking_csv.read failed _ { result == 1 }
   claim if FrameList.check_matches failed _ { result == 1 }
   claim if run failed _ { result != 0 }
+  claim if run returned _ { result == 0 }
 
   options = cli.read<Options>("pitch-control") catch e { return cli.report(e) }
   run(options) catch failure {

@@ -33,6 +33,12 @@ fn overall_cells(arguments: Str, input: Str = "") -> Text {
   last.words().list()[4..].join(" ")
 }
 
+// What a run prints on standard error if that many chosen frames are short.
+fn warning(count: Int, first: Int) -> Text {
+  "pitch-control: warning: a team has fewer than 11 players in {count}"
+    + " {if count == 1 { "frame" } else { "frames" }}, starting with frame {first}\n"
+}
+
 test "it prints the shares of each frame, and of all of them" with scenarios {
   with_tool(() => {
     expect run_command(strip) == CommandResult {
@@ -40,6 +46,7 @@ test "it prints the shares of each frame, and of all of them" with scenarios {
         + "      1    40.0%    40.0%      20.0%           2           2                1\n"
         + "      2    80.0%    20.0%       0.0%           4           1                0\n"
         + "    all    60.0%    30.0%      10.0%           6           3                1\n",
+      stderr: warning(2, first: 1),
     }
   })
 }
@@ -95,7 +102,7 @@ test "a picture that can't be written ends the run" with scenarios {
     write_file("out/frame-000002.ppm/in-the-way", "")
     result = run_command(strip)
     expect result.exit_code == 2 and result.stderr.contains("frame-000002.ppm")
-    expect not result.stdout.contains("all")
+    expect not result.stdout.contains("all") and not result.stderr.contains("warning")
   })
 }
 
@@ -189,7 +196,7 @@ test "a setting at either end of its range is accepted" with scenarios {
 
   with_tool(() => {
     result = run_command("duel.csv out --columns 5 --rows 1 --size 100 --run-off 1000000 {flags}")
-    expect result.exit_code == 0 and result.stderr == ""
+    expect result.exit_code == 0 and result.stderr == warning(2, first: 1)
   })
 }
 
@@ -305,7 +312,13 @@ test "the command gives what its parts give, whatever the options" (
     }
 
     expected.push(plain_row("all", home, away, points))
-    expect result == CommandResult { stdout: expected.join("\n") + "\n" }
+
+    // There are too few rows for two whole teams.
+    numbers = [1, 2, 3, 4].filter(number => rows.any(row => row.frame == number))
+    expect result == CommandResult {
+      stdout: expected.join("\n") + "\n",
+      stderr: warning(numbers.size, numbers[0]),
+    }
   })
 }
 
@@ -429,7 +442,12 @@ test "just the players beyond the run-off are rejected, on any pitch" (
 
   with_tool(() => {
     result = run_command(arguments, input: input)
-    expect result.stderr.lines().map(line => "{line.cut_text(" at (").0}") == expected
+    if expected.is_empty() {
+      expect result.stderr == warning(1, first: 0)
+    } else {
+      expect result.stderr.lines().map(line => "{line.cut_text(" at (").0}") == expected
+    }
+
     expect result.exit_code == if expected.is_empty() { 0 } else { 1 }
     expect (result.stdout != "") == expected.is_empty()
     expect (read_file_bytes("out/frame-000000.ppm") is not none) == expected.is_empty()
@@ -572,6 +590,7 @@ test "the ball changes no share, and a frame with only a ball is all contested" 
         + "      2    76.0%    21.4%       2.6%        5425        1528              187\n"
         + "      3     0.0%     0.0%     100.0%           0           0             7140\n"
         + "    all    57.0%    16.1%      26.9%       16275        4584             7701\n",
+      stderr: warning(4, first: 0),
     }
   })
 }
@@ -610,9 +629,9 @@ test "a picture shows its own frame's ball" with scenarios {
 }
 
 // The rows of the table that --offside prints, below its header.
-fn offside_rows(input: Str, flags: Str = "") -> List<Text> {
+fn offside_rows(input: Str, stderr: Str, flags: Str = "") -> List<Text> {
   result = run_command("- out --offside --size 200 {flags}", input: input)
-  expect result.exit_code == 0 and result.stderr == ""
+  expect result.exit_code == 0 and result.stderr == stderr
   lines = result.stdout.lines().map(line => "{line}")
   expect lines[0]
     == "  frame     home     away  contested  home_cells  away_cells  contested_cells  offside"
@@ -653,7 +672,7 @@ test "--offside leaves out attackers beyond the line, and counts them" with scen
     """
 
   with_tool(() => {
-    expect offside_rows(input) == [
+    expect offside_rows(input, warning(5, first: 0)) == [
       "      0    68.7%    30.0%       1.3%        4904        2141               95        1",
       "      1    74.8%    23.8%       1.4%        5344        1702               94        1",
       "      2    76.0%    21.4%       2.6%        5425        1528              187        1",
@@ -678,7 +697,7 @@ test "offside is judged by the attack that the frame's picture uses" with scenar
   }
 
   with_tool(() => {
-    expect offside_rows(input) == [
+    expect offside_rows(input, warning(5, first: 0)) == [
       "      0    33.6%    65.1%       1.3%        2399        4648               93        1",
       "      1    64.1%    34.0%       1.9%        4574        2428              138        1",
       "      2    82.9%    15.9%       1.2%        5921        1134               85        2",
@@ -717,7 +736,7 @@ test "an attacker on the ball is onside, and one past the goal line is level wit
     """
 
   with_tool(() => {
-    expect offside_rows(input) == [
+    expect offside_rows(input, warning(5, first: 0)) == [
       "      0     7.8%    91.3%       0.9%         557        6521               62        0",
       "      1     0.0%   100.0%       0.0%           0        7140                0        1",
       "      2    13.8%    80.8%       5.4%         988        5772              380        0",
@@ -733,7 +752,7 @@ test "a frame with no ball on the pitch, or with one defender, isn't judged" wit
     + "3,9,home,38,5,6,-2\n3,10,home,11,-5,6,1\n3,25,away,25,5,4,-1\n3,,ball,12,-4,,\n"
 
   with_tool(() => {
-    expect offside_rows(input) == [
+    expect offside_rows(input, warning(4, first: 0)) == [
       "      0    76.0%    21.4%       2.6%        5425        1528              187        -",
       "      1    76.0%    21.4%       2.6%        5425        1528              187        -",
       "      2    76.0%    21.4%       2.6%        5425        1528              187        -",
@@ -747,11 +766,12 @@ test "the all row sums the frames that were judged, whatever the names" with sce
   rows = "{breakaway(0)}0,0,FOOTBALL,12,-4,8,1\n{breakaway(1)}"
   input = header + rows.replace("home", "Leeds").replace("away", "Hull")
   with_tool(() => {
-    expect offside_rows(input, "--ball football --home Leeds --away Hull") == [
-      "      0    68.7%    30.0%       1.3%        4904        2141               95        1",
-      "      1    76.0%    21.4%       2.6%        5425        1528              187        -",
-      "    all    72.3%    25.7%       2.0%       10329        3669              282        1",
-    ]
+    expect offside_rows(input, warning(2, first: 0), "--ball football --home Leeds --away Hull")
+      == [
+        "      0    68.7%    30.0%       1.3%        4904        2141               95        1",
+        "      1    76.0%    21.4%       2.6%        5425        1528              187        -",
+        "    all    72.3%    25.7%       2.0%       10329        3669              282        1",
+      ]
   })
 }
 
@@ -764,7 +784,7 @@ test "an offside player's row is still checked, and may still give the attack" w
     """
 
   with_tool(() => {
-    expect offside_rows("{rows}\n0,29,away,-38,0,0,0,away")[0]
+    expect offside_rows("{rows}\n0,29,away,-38,0,0,0,away", warning(1, first: 0))[0]
       == "      0   100.0%     0.0%       0.0%        7140           0                0        1"
     expect run_command("- out --offside", input: "{rows}\n0,29,away,-63,0,0,0,away").stderr
       .starts_with("pitch-control: line 5: player '29' is off the pitch")
@@ -816,7 +836,7 @@ const offside_sample: Str = embed "../examples/offside.csv"
 
 test "the README's example of offside prints its table" with scenarios {
   with_tool(() => {
-    expect offside_rows(offside_sample) == [
+    expect offside_rows(offside_sample, stderr: "") == [
       "      0    56.4%    36.5%       7.1%        4024        2608              508        0",
       "     25    61.6%    30.0%       8.4%        4399        2145              596        1",
       "     50    65.5%    27.4%       7.1%        4679        1956              505        -",
@@ -844,11 +864,12 @@ fn run_frames(list: Str, input: Str = sparse) -> CommandResult {
   run_command("- out --frames '{list}' --columns 21 --rows 14 --size 200", input: input)
 }
 
-fn table_of(rows: [Str]) -> CommandResult {
+fn table_of(rows: [Str], stderr: Str = "") -> CommandResult {
   CommandResult {
     stdout: "  frame     home     away  contested  home_cells  away_cells  contested_cells\n"
       + rows.join("\n")
       + "\n",
+    stderr,
   }
 }
 
@@ -859,28 +880,37 @@ fn has_picture(frame: Int) -> Bool {
 test "--frames gives a row and a picture for just the chosen frames, in order" with scenarios {
   with_tool(() => {
     write_file("out/frame-000100.ppm", "earlier")
-    expect run_frames("000025") == table_of([
-      "     25    55.8%    43.2%       1.0%         164         127                3",
-      "    all    55.8%    43.2%       1.0%         164         127                3",
-    ])
+    expect run_frames("000025") == table_of(
+      [
+        "     25    55.8%    43.2%       1.0%         164         127                3",
+        "    all    55.8%    43.2%       1.0%         164         127                3",
+      ],
+      warning(1, first: 25),
+    )
     expect [0, 9, 25, 50].filter(frame => has_picture(frame)) == [25]
 
-    expect run_frames("9-60") == table_of([
-      "      9    43.9%    55.1%       1.0%         129         162                3",
-      "     25    55.8%    43.2%       1.0%         164         127                3",
-      "     50    65.0%    34.0%       1.0%         191         100                3",
-      "    all    54.9%    44.1%       1.0%         484         389                9",
-    ])
+    expect run_frames("9-60") == table_of(
+      [
+        "      9    43.9%    55.1%       1.0%         129         162                3",
+        "     25    55.8%    43.2%       1.0%         164         127                3",
+        "     50    65.0%    34.0%       1.0%         191         100                3",
+        "    all    54.9%    44.1%       1.0%         484         389                9",
+      ],
+      warning(3, first: 9),
+    )
     expect [0, 9, 25, 50].filter(frame => has_picture(frame)) == [9, 25, 50]
     expect picture_of(100) == "earlier".bytes
 
-    expect run_frames("100, 5-25 ,0-9,25-25") == table_of([
-      "      0    34.0%    65.0%       1.0%         100         191                3",
-      "      9    43.9%    55.1%       1.0%         129         162                3",
-      "     25    55.8%    43.2%       1.0%         164         127                3",
-      "    100    77.6%    20.7%       1.7%         228          61                5",
-      "    all    52.8%    46.0%       1.2%         621         541               14",
-    ])
+    expect run_frames("100, 5-25 ,0-9,25-25") == table_of(
+      [
+        "      0    34.0%    65.0%       1.0%         100         191                3",
+        "      9    43.9%    55.1%       1.0%         129         162                3",
+        "     25    55.8%    43.2%       1.0%         164         127                3",
+        "    100    77.6%    20.7%       1.7%         228          61                5",
+        "    all    52.8%    46.0%       1.2%         621         541               14",
+      ],
+      warning(4, first: 0),
+    )
   })
 }
 
@@ -907,13 +937,13 @@ test "the all row counts the offside players of just the chosen frames" with sce
     """
 
   with_tool(() => {
-    expect offside_rows(input, "--frames 20- --columns 21 --rows 14") == [
+    expect offside_rows(input, warning(2, first: 20), "--frames 20- --columns 21 --rows 14") == [
       "     20    77.2%    22.1%       0.7%         227          65                2        1",
       "     30    85.7%    11.9%       2.4%         252          35                7        -",
       "    all    81.5%    17.0%       1.5%         479         100                9        1",
     ]
 
-    expect offside_rows(input, "--frames 30 --columns 21 --rows 14") == [
+    expect offside_rows(input, warning(1, first: 30), "--frames 30 --columns 21 --rows 14") == [
       "     30    85.7%    11.9%       2.4%         252          35                7        -",
       "    all    85.7%    11.9%       2.4%         252          35                7        -",
     ]
@@ -943,9 +973,9 @@ test "a skipped frame still gives the attack, for the picture and for offside" w
 
   with_tool(() => {
     row = "      3   100.0%     0.0%       0.0%        7140           0                0        1"
-    expect offside_rows(input, "--frames 3")[0] == row
+    expect offside_rows(input, warning(1, first: 3), "--frames 3")[0] == row
     alone = picture_of(3)
-    expect offside_rows(input)[2] == row
+    expect offside_rows(input, warning(4, first: 1))[2] == row
     expect picture_of(3) == alone
   })
 }
@@ -1083,7 +1113,7 @@ test "a column headed Home Direction gives the direction" with scenarios {
     """
 
   with_tool(() => {
-    expect offside_rows(input, "--columns 21 --rows 14") == [
+    expect offside_rows(input, warning(1, first: 0), "--columns 21 --rows 14") == [
       "      0    68.4%    29.9%       1.7%         201          88                5        1",
       "    all    68.4%    29.9%       1.7%         201          88                5        1",
     ]
@@ -1103,12 +1133,6 @@ test "two spellings of home_direction are one column given twice" with scenarios
       stderr: "pitch-control: line 1: there's more than one column called 'home_direction'\n",
     }
   })
-}
-
-// What a run prints on standard error if that many chosen frames are short.
-fn warning(count: Int, first: Int) -> Text {
-  "pitch-control: warning: a team has fewer than 11 players in {count}"
-    + " {if count == 1 { "frame" } else { "frames" }}, starting with frame {first}\n"
 }
 
 test "a file that has lost its last lines gets its table, and a warning" with scenarios {

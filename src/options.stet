@@ -31,6 +31,8 @@ type TeamColor = Color where it.alpha() == 255, "can't be transparent"
 // and spaces around them. A malformed list or a backwards range exits with 2, and an item that
 // matches no frame exits with 1. Other frames get no row or picture, and aren't in the all row, but
 // their lines are still checked, and may still give the attack.
+// If either team has fewer than 11 players in a chosen frame, the run ends with a warning on
+// standard error. It changes nothing else, and a sending-off or a small-sided game gets it too.
 pub data Options {
   tracking: cli.FileOrDash,  // a UTF-8 CSV file with the columns frame, id, team, x, y, vx and vy
   folder: cli.File,  // where to write a PPM picture of each frame

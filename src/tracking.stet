@@ -6,6 +6,8 @@ import ./problems { Problem }
 
 pub type FrameNumber = Int where it >= 0
 
+pub const full_team = 11
+
 pub type BallName = Text where not it.is_blank(), "can't be blank"
 
 // What the input's team column calls the two teams and the ball.
@@ -55,6 +57,12 @@ pub fn Frame.attack(self, fallback: Attack) -> Attack {
     team: @attacking else fallback.team,
     home_direction: @home_direction else fallback.home_direction,
   }
+}
+
+pub fn Frame.is_short(self) -> Bool {
+  home = @players.count(player => player.team == :home)
+  away = @players.count(player => player.team == :away)
+  home < full_team or away < full_team
 }
 
 pub fn Tracking.new() -> Tracking { Tracking {} }

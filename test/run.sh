@@ -23,6 +23,11 @@ expect_exit 0 "$PROGRAM" duel.csv pictures --columns 5 --rows 1
 expect_text out '1    40.0%    40.0%      20.0%'
 test "$(head -n 2 pictures/frame-000001.ppm | tr '\n' ' ')" = 'P6 1200 820 '
 
+# The warning of short frames comes last, and a run succeeds even if it can't be written.
+expect_exit 0 sh -c '"$PROGRAM" duel.csv pictures --size 100 2>&1'
+tail -n 1 out | grep -q 'warning: .* frame 1$'
+expect_exit 0 sh -c '"$PROGRAM" duel.csv pictures --size 100 2> /dev/full'
+
 # A table that can't be written is reported like any other file, on a full disk or a closed pipe.
 # The clip's table is too long for the pipe to hold.
 expect_exit 2 sh -c '"$PROGRAM" duel.csv pictures --size 100 > /dev/full'
