@@ -1203,3 +1203,37 @@ test "the warning counts just the chosen frames that are short, and names the lo
     expect result.stderr == if short.min() is some(first) { warning(short.size, first) } else { "" }
   })
 }
+
+fn too_fast(line: Int, id: Str, velocity: Str) -> Text {
+  "pitch-control: line {line}: player '{id}' is too fast at ({velocity}): velocities are meters a"
+    + " second, and --speed-limit says how fast a player may be\n"
+}
+
+test "velocities in centimeters a second are refused" with scenarios {
+  var input = header
+  for line in counterattack.utf8_lossy().lines()[1..] {
+    var cells = line.split(',').map(cell => "{cell}")
+    for at in 5..7 {
+      cells[at] = "{(cells[at].to_float() else panic("it's a number")) * 100.0}"
+    }
+
+    input.add(cells.join(",") + "\n")
+  }
+
+  with_tool(() => {
+    result = run_command(coarse, input: input)
+    expect result.exit_code == 1 and result.stdout == "" and not has_picture(0)
+    expect result.stderr.starts_with(too_fast(2, "1", "100, 0"))
+    expect result.stderr.lines().size == 66
+  })
+}
+
+test "a player above the default speed limit is a bad line, even in a skipped frame"
+    with scenarios {
+  input = "{header}0,9,home,16,2,6,-2\n0,21,away,47,0,0,0\n1,9,home,16,2,-16,12.01\n"
+    + "1,21,away,47,0,-16,12\n"
+  with_tool(() => {
+    expect run_frames("0", input)
+      == CommandResult { exit_code: 1, stderr: too_fast(4, "9", "-16, 12.01") }
+  })
+}
