@@ -51,6 +51,13 @@ spec fn are_near(frames: [Frame], options: Options) -> Bool {
   }
 }
 
+// Whether every player is within the speed limit, to within a nanometer a second.
+spec fn are_slow_enough(frames: [Frame], options: Options) -> Bool {
+  every frame in frames {
+    every player in frame.players { player.vx.hypot(player.vy) <= options.speed_limit + 1e-9 }
+  }
+}
+
 // Whether each part of an attack is from the last of these frames that gives it, or else the
 // options.
 spec fn is_last_said(attack: Attack, frames: [Frame], options: Options) -> Bool {
@@ -130,6 +137,15 @@ fn run(options: Options) {
 
   claim before io.write_stdout(_) {
     last read_frames returned frames and are_near(frames, options)
+  }
+
+  // Nor from one with a player above the speed limit.
+  claim before io.save(_, _, _) {
+    last read_frames returned frames and are_slow_enough(frames, options)
+  }
+
+  claim before io.write_stdout(_) {
+    last read_frames returned frames and are_slow_enough(frames, options)
   }
 
   claim before Model.surface(_, _, grid) {

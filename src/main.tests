@@ -165,6 +165,10 @@ test "a setting that's out of range is refused" with scenarios {
     ("--run-off", "-0.01"),
     ("--run-off", "1000001"),
     ("--run-off", "nan"),
+    ("--speed-limit", "-0.01"),
+    ("--speed-limit", "1000001"),
+    ("--speed-limit", "nan"),
+    ("--speed-limit", "fast"),
     ("--home", "Away"),
     ("--home", "''"),
     ("--ball", "Away"),
@@ -1235,5 +1239,53 @@ test "a player above the default speed limit is a bad line, even in a skipped fr
   with_tool(() => {
     expect run_frames("0", input)
       == CommandResult { exit_code: 1, stderr: too_fast(4, "9", "-16, 12.01") }
+  })
+}
+
+// The sides of a right triangle, so that a speed can be exactly at a limit that has decimals.
+table Bearing | along: Int | across: Int | length: Int {
+  straight    | 1          | 0           | 1
+  sideways    | 0          | -1          | 1
+  diagonal    | -3         | 4           | 5
+  steep       | 7          | 24          | 25
+  shallow     | -12        | -5          | 13
+  even        | 20         | -21         | 29
+}
+
+// A runner's speed is the limit, plus `excess` centimeters a second for each unit of `length`.
+type Excess = Int where -1 <= it <= 1
+data Runner { bearing: Bearing, excess: Excess, team: Team }
+type Runners = List<Runner> where 1 <= it.size <= 4
+
+// Each bearing's length divides this, and the limit is a multiple of it, in centimeters a second.
+const limit_step = 25 * 13 * 29
+type LimitSteps = Int where 0 <= it <= 100_000_000 / limit_step
+
+test "just the players above the speed limit are rejected, whichever way they run" (
+  steps: LimitSteps,
+  runners: Runners,
+) with scenarios {
+  limit = steps * limit_step
+  var input = "{header}0,,ball,0,0,2000000,0\n", expected = ""
+  for id, runner in runners {
+    scale = limit / runner.bearing.length + runner.excess
+    (along, across) = (runner.bearing.along * scale, runner.bearing.across * scale)
+    (vx, vy) = (meters(along.abs(), along < 0), meters(across.abs(), across < 0))
+    input.add("0,{id},{runner.team.name},0,0,{vx},{vy}\n")
+    if scale.abs() * runner.bearing.length > limit {
+      expected.add(too_fast(id + 3, "{id}", "{vx}, {vy}"))
+    }
+  }
+
+  with_tool(() => {
+    result = run_command(
+      "- out --size 100 --columns 1 --rows 1 --speed-limit {meters(limit)}",
+      input: input,
+    )
+    if expected.is_empty() {
+      expect result.exit_code == 0 and has_picture(0)
+    } else {
+      expect result == CommandResult { exit_code: 1, stderr: expected } and not has_picture(0)
+    }
   })
 }

@@ -8,7 +8,7 @@ import ./picture { Style }
 import ./players { Team }
 import ./view { PictureSize }
 import ./control { Model, ReactionTime, Sharpness, Speed }
-import ./pitch { CellCount, Grid, Ground, Pitch, RunOff, Side }
+import ./pitch { CellCount, Grid, Ground, Pitch, RunOff, Side, SpeedLimit }
 import ./shares { Threshold }
 import ./tracking { BallName, FrameNumber, TeamNames }
 
@@ -45,6 +45,7 @@ pub data Options {
   length: Side = 105.0,  // the pitch's length
   width: Side = 68.0,  // the pitch's width
   run_off: RunOff = 10.0,  // how far beyond the lines a player may stand, up to 1000000
+  speed_limit: SpeedLimit = 20.0,  // the most meters a second that a player may move, up to 1000000
   columns: CellCount = 105,  // cells along the length
   rows: CellCount = 68,  // cells across the width
   home: TeamName = "home",  // what the file calls the home team
@@ -70,6 +71,7 @@ pub Options is cli.Cli {
   length as "--length METERS"
   width as "--width METERS"
   run_off as "--run-off METERS"
+  speed_limit as "--speed-limit SPEED"
   home as "--home NAME"
   away as "--away NAME"
   ball as "--ball NAME"

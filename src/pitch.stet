@@ -11,6 +11,9 @@ pub type CellCount = Int where 1 <= it <= 10_000, "has to be from 1 to 10000"
 // How far beyond a goal line or a touchline a player may stand.
 pub type RunOff = F64 where 0.0 <= it <= 1e6, "has to be from 0 to 1000000 meters"
 
+// The highest speed that a player's row may give.
+pub type SpeedLimit = F64 where 0.0 <= it <= 1e6, "has to be from 0 to 1000000 meters a second"
+
 pub data Pitch { length: Side, width: Side }
 
 // Where players may stand.
