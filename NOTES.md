@@ -17,6 +17,7 @@ None.
 11. Without `--offside`, the ball's place never changes a probability.
 12. Each chosen frame gets exactly one row and one picture, and no other frame gets either. Without `--frames`, every frame is chosen.
 13. A run that succeeds warns exactly when a chosen frame is short.
+14. A file with a player above the speed limit never gives a table or a picture, and nobody within it is rejected for their speed.
 
 ## Other rules
 - Rows may come in any order, and frames are printed in order of their numbers. Other columns are ignored, even if they share a name, but a column that's used can't be given twice.
@@ -39,6 +40,7 @@ None.
 - A frame with no players is short, so half time is warned of. A run that fails gives no warning.
 - The 2 meters of being on the ball allow a picometer for rounding, so that a player at 33.7 is on a ball at 31.7.
 - Players in the run-off count, even if they're outside the picture. A velocity may be above the top speed.
+- The speed limit allows about one part in 10^15 for rounding, so that a speed that's exactly at it is accepted in any decimals. Neither `vx` nor `vy` may be above it at all. A player who's both off the pitch and too fast is called off the pitch.
 - The run-off's limit is rounded to a nanometer where that widens it, so that with `--length 90.1 --run-off 0.3`, an x of 45.35 is exactly at it.
 - Probabilities are rounded to millionths before they're compared with the threshold, which is at least 0.5 and less than 1.
 - The teams' shares are rounded to a tenth of a percent, and the contested share is what's left of 100%. The `all` row counts every cell of every chosen frame.
@@ -48,4 +50,4 @@ None.
 - The offside line is yellow with a dark edge. It's drawn over any marking that it falls on. A cross lies over every player's disc, and under the ball. It stops shrinking in pictures under about 350 pixels, where it hides most of its disc.
 - Colors are interpolated between grid points. On a pitch under 90 by 45 meters, the markings shrink to fit.
 - The folder needn't be empty. A picture replaces any file of the same name, even the tracking file. Other files in the folder stay, including an earlier run's pictures.
-- To keep the arithmetic sound, numbers have wide ranges: velocities within a million of 0, sides from 1 to 1,000 meters, up to 10,000 columns and rows, a reaction time up to 1,000 seconds, a top speed from 0.001 to 1,000, and pictures from 100 to 10,000 pixels.
+- To keep the arithmetic sound, numbers have wide ranges: sides from 1 to 1,000 meters, up to 10,000 columns and rows, a reaction time up to 1,000 seconds, a top speed from 0.001 to 1,000, and pictures from 100 to 10,000 pixels.

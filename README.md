@@ -91,6 +91,8 @@ A frame that doesn't give `attacking` takes it from the nearest lower-numbered f
 
 A line is bad if its player stands more than the run-off beyond a goal line or a touchline, wherever their velocity leads. `--run-off METERS` is from 0 to 1,000,000, and 10 by default, so by default x may be from -62.5 to 62.5, and y from -44 to 44. That catches most data that's measured from a corner, or in centimeters. The command doesn't guess at origins or units, and **wrong data that fits inside the run-off, such as positions from 0 to 1, isn't noticed.**
 
+A line is also bad if its player's speed, from `vx` and `vy` together, is above `--speed-limit SPEED`. Exactly at the limit is accepted. The limit is from 0 to 1,000,000 meters a second, and 20 by default. It's separate from `--top-speed`, and never changes a probability. That catches most velocities in centimeters a second, but **wrong units that fit under the limit, such as meters a frame, aren't noticed.**
+
 If any line is bad, the command lists the bad lines by number, writes nothing and exits with 1. If the file isn't UTF-8, it names only the first line with such a byte, and no other fault. It exits with 2 for a bad option, or a file that can't be read or written. That includes the table, so a closed pipe, as after `| head`, ends the run with a message.
 
 ## Missing players
@@ -114,8 +116,9 @@ The probabilities and the table:
 
 The file:
 - One bad row is enough to refuse the file. The command then exits with 1, before any picture or row of the table.
-- A row is in the list of bad lines if it has no team, repeats an id in its frame, is a frame's second ball, or has a player beyond the run-off. The exceptions are a file that isn't UTF-8, a refused header, and broken CSV above the row.
+- A row is in the list of bad lines if it has no team, repeats an id in its frame, is a frame's second ball, or has a player beyond the run-off or above the speed limit. The exceptions are a file that isn't UTF-8, a refused header, and broken CSV above the row.
 - No picture or row of the table comes from a file with a player more than a nanometer beyond the run-off, and a position within the run-off never makes a row bad.
+- No picture or row of the table comes from a file with a player more than a nanometer a second above the speed limit, and a velocity within the limit never makes a row bad. The speed here is what the math library's `hypot` gives, which is only tested.
 - If the header is accepted, the CSV is unbroken and every row is good, no line is called bad.
 - An accepted file's frames come out once each and in order. Each has exactly the players, the ball, the attacking team and the direction that its own rows give.
 
@@ -145,7 +148,7 @@ The team that arrives sooner gets at least an even chance.
 - Reading the options: which values and lists are accepted, and that the model's settings, the names of the teams and the ball, the colors and the size take effect.
 - Reading the file into rows: refusing one that isn't UTF-8, which headers are accepted, dropping the spaces around quotes, finding a row's cells, and counting lines.
 - The formula for a player's time, the probabilities' values and the blend at each pixel, which are compared with plain models.
-- That limits with decimals are met exactly, as for a player at a run-off's limit of 45.35, or just 2 meters from the ball.
+- That limits with decimals are met exactly, as for a player at a run-off's limit of 45.35, at the speed limit, or just 2 meters from the ball.
 - The `offside` column, and its sum.
 - All that's drawn: the players, their arrows and crosses, the ball, the offside line, the markings and the arrow above the pitch.
 - Printing the table and the messages, and that the list of bad lines has no good line in it.

@@ -26,11 +26,12 @@ fn read_frames(options: Options) -> List<Frame> {
     every item in list.items { item.matches(result) }
   }
 
-  // The file is judged by the pitch and the run-off that the options give.
+  // The file is judged by the pitch, the run-off and the speed limit that the options give.
   claim before tracking_csv.read(_, _, ground) {
     ground.pitch.length == options.length
       and ground.pitch.width == options.width
       and ground.run_off == options.run_off
+      and ground.speed_limit == options.speed_limit
   }
 
   input = io.reader_or_stdin(options.tracking.path()).read_all()
@@ -204,6 +205,7 @@ fn run(options: Options) {
 
   frames = read_frames(options)
   prove are_near(frames, options)
+  prove are_slow_enough(frames, options)
   folder = options.folder.path()
   io.make_folders(folder)
 

@@ -1289,3 +1289,13 @@ test "just the players above the speed limit are rejected, whichever way they ru
     }
   })
 }
+
+test "the speed limit never changes a table or a picture" with scenarios {
+  limit = each("7.5", "1000000")
+  with_tool(() => {
+    usual = run_command(coarse, input: counterattack)
+    picture = picture_of(50)
+    expect run_command("{coarse} --speed-limit {limit}", input: counterattack) == usual
+    expect usual.exit_code == 0 and picture_of(50) == picture
+  })
+}

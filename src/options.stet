@@ -17,8 +17,9 @@ type TeamColor = Color where it.alpha() == 255, "can't be transparent"
 
 // Shows which team would win a loose ball at each point of a football pitch.
 // Positions are meters from the center spot. A file with a player beyond the run-off is refused.
-// A frame with no attacking or home_direction keeps that of the nearest earlier frame that has one.
-// The underscore in home_direction may be one space, hyphen or dot, or be left out.
+// Velocities are meters a second. So is --speed-limit, and a file with a player above it is
+// refused. A frame with no attacking or home_direction keeps that of the nearest earlier frame that
+// has one. The underscore in home_direction may be one space, hyphen or dot, or be left out.
 // A frame may have one row for the ball, whose x and y are both blank if the cameras lost it. Its
 // id, vx and vy are ignored, the run-off doesn't apply, and it never carries over between frames.
 // With --offside, a frame is judged if its ball is on the pitch and it has two or more defenders.
@@ -97,7 +98,9 @@ pub fn Options.pitch(self) -> Pitch { Pitch { length: @length, width: @width } }
 
 pub fn Options.grid(self) -> Grid { Grid { pitch: @pitch(), columns: @columns, rows: @rows } }
 
-pub fn Options.ground(self) -> Ground { Ground { pitch: @pitch(), run_off: @run_off } }
+pub fn Options.ground(self) -> Ground {
+  Ground { pitch: @pitch(), run_off: @run_off, speed_limit: @speed_limit }
+}
 
 pub fn Options.team_names(self) -> TeamNames { TeamNames { home: @home, away: @away, ball: @ball } }
 

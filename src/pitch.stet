@@ -16,8 +16,8 @@ pub type SpeedLimit = F64 where 0.0 <= it <= 1e6, "has to be from 0 to 1000000 m
 
 pub data Pitch { length: Side, width: Side }
 
-// Where players may stand.
-pub data Ground { pitch: Pitch, run_off: RunOff }
+// Where players may stand, and how fast they may move.
+pub data Ground { pitch: Pitch, run_off: RunOff, speed_limit: SpeedLimit }
 
 // Column 0 has the lowest x, and row 0 has the lowest y.
 pub data Grid { pitch: Pitch, columns: CellCount, rows: CellCount }
@@ -46,6 +46,19 @@ fn reach(side: Side, run_off: RunOff) -> F64 {
   sum = side / 2.0 + run_off
   prove 0.5 <= sum <= 1_000_500.0
   max(sum, (sum * 1e9).round() / 1e9)
+}
+
+// Whether a velocity is within the speed limit. In floats, a speed that's exactly at the limit can
+// come out just over it, so its last few bits are allowed for rounding. Along one axis, none are.
+pub fn Ground.allows(self, velocity: Vector) -> Bool {
+  spec speed = velocity.x.hypot(velocity.y)
+  spec is_each_within = velocity.x.abs() <= @speed_limit and velocity.y.abs() <= @speed_limit
+  claim if is_each_within and speed <= @speed_limit { result }
+  claim if result { is_each_within and speed <= @speed_limit + 1e-9 }
+
+  velocity.x.abs() <= @speed_limit
+    and velocity.y.abs() <= @speed_limit
+    and velocity.x.hypot(velocity.y) <= @speed_limit * (1.0 + 3.0 * F64.epsilon())
 }
 
 // Whether `at` is halfway between the two edges of a cell, to within a nanometer.

@@ -9,6 +9,7 @@ pub type Problem =
   | bad_frame_number(cell: Text)
   | bad_component(column: Text, cell: Text)
   | off_pitch(id: Text, x: Text, y: Text)
+  | too_fast(id: Text, vx: Text, vy: Text)
   | no_id
   | no_team(id: Text)
   | unknown_team(name: Text, home: Text, away: Text)
@@ -31,6 +32,9 @@ pub fn BadLine.message(self) -> Text {
     :off_pitch(id, x, y) =>
       "player '{id}' is off the pitch at ({x}, {y}): positions are meters from the center spot,"
         + " and --run-off says how far beyond the lines they may be"
+    :too_fast(id, vx, vy) =>
+      "player '{id}' is too fast at ({vx}, {vy}): velocities are meters a second,"
+        + " and --speed-limit says how fast a player may be"
     :no_id => "the player has no id"
     :no_team(id) => "player '{id}' has no team"
     :unknown_team(name, home, away) =>

@@ -52,9 +52,9 @@ pub fn read(text: Str, names: TeamNames, ground: Ground) -> List<Frame> {
     if is_repeat(file, at, names) { fails Rejected(rejected) and lists(rejected.lines, row) }
   }
 
-  // So is one whose player is beyond the run-off.
+  // So is one whose player is beyond the run-off, or above the speed limit.
   claim every row in file {
-    if not is_ball_row(row, names) and not stands_on(row, ground) {
+    if not is_ball_row(row, names) and not (stands_on(row, ground) and keeps_limit(row, ground)) {
       fails Rejected(rejected) and lists(rejected.lines, row)
     }
   }
@@ -62,6 +62,12 @@ pub fn read(text: Str, names: TeamNames, ground: Ground) -> List<Frame> {
   claim if succeeds {
     every frame in result {
       every player in frame.players { ground.contains(Vector { x: player.x, y: player.y }) }
+    }
+  }
+
+  claim if succeeds {
+    every frame in result {
+      every player in frame.players { ground.allows(Vector { x: player.vx, y: player.vy }) }
     }
   }
 
@@ -139,6 +145,7 @@ pub fn read(text: Str, names: TeamNames, ground: Ground) -> List<Frame> {
   prove has_players_of(tracking, file, names) and has_attacks_of(tracking, file, names)
   prove has_balls_of(tracking, file, names)
   proof players_stand_where_rows_do(file, names, ground)
+  proof players_move_as_rows_do(file, names, ground)
   tracking.into_frames()
 }
 
@@ -238,15 +245,20 @@ fn add_row(edit tracking: Tracking, row: sheet.Reader, names: TeamNames, ground:
 
 fn read_player(row: sheet.Reader, names: TeamNames, ground: Ground) -> Player {
   proved require not is_ball_row(row, names)
-  claim succeeds == (player_in(row, names) is not none and stands_on(row, ground))
+  claim succeeds
+    == (player_in(row, names) is not none and stands_on(row, ground) and keeps_limit(row, ground))
   claim if succeeds { identical(player_in(row, names), some(result)) }
 
   id = cell(row, "id")
   team = names.team_of(id, cell(row, "team"))
   (x, y) = (float(row, "x"), float(row, "y"))
-  (vx, vy) = (component(row, "vx"), component(row, "vy"))
+  (vx, vy) = (float(row, "vx"), float(row, "vy"))
   if not ground.contains(Vector { x, y }) {
     fail Problem.off_pitch(id, cell(row, "x"), cell(row, "y"))
+  }
+
+  if not ground.allows(Vector { x: vx, y: vy }) {
+    fail Problem.too_fast(id, cell(row, "vx"), cell(row, "vy"))
   }
 
   Player { team, x, y, vx, vy }
@@ -275,10 +287,6 @@ fn frame_number(text: Str) -> FrameNumber {
 fn float(row: sheet.Reader, column: Str) -> F64 {
   text = cell(row, column)
   text.to_float() else fail Problem.bad_component(column, text)
-}
-
-fn component(row: sheet.Reader, column: Str) -> Component {
-  Component.of(float(row, column)) else fail Problem.bad_component(column, cell(row, column))
 }
 
 fn ball_coordinate(row: sheet.Reader, column: Str) -> BallCoordinate {

@@ -3,8 +3,18 @@ import ./pitch { Pitch }
 import ./players { Team }
 
 const header: Text = "frame,id,team,x,y,vx,vy\n"
-const usual = Ground { pitch: Pitch { length: 105.0, width: 68.0 }, run_off: 10.0 }
-const widest = Ground { pitch: Pitch { length: 1000.0, width: 1000.0 }, run_off: 1e6 }
+
+const usual = Ground {
+  pitch: Pitch { length: 105.0, width: 68.0 },
+  run_off: 10.0,
+  speed_limit: 20.0,
+}
+
+const widest = Ground {
+  pitch: Pitch { length: 1000.0, width: 1000.0 },
+  run_off: 1e6,
+  speed_limit: 1e6,
+}
 
 fn complaints(text: Str, ground: Ground = usual) -> List<Text> {
   _ = read(text, TeamNames {}, ground) catch rejected {
@@ -21,7 +31,14 @@ test "columns are found by name, whatever their order, case and spacing" {
   expect frames[0].players == [Player { team: :away, x: 10.0, y: 2.5, vx: -3.0, vy: 4.0 }]
 }
 
-test "players read back as they were written" (players: List<Player>) {
+test "players read back as they were written" (drawn: List<Player>) {
+  // Both parts of a velocity may be in range, and its speed still above the highest limit.
+  players = drawn.map(p => if p.vx.hypot(p.vy) <= 1e6 {
+    p
+  } else {
+    Player { ..p, vx: p.vx / 2.0, vy: p.vy / 2.0 }
+  })
+
   var text = header
   for id, p in players { text.add("1,{id},{p.team.name},{p.x},{p.y},{p.vx},{p.vy}\n") }
   expect read(text, TeamNames {}, widest).flat_map(frame => frame.players) == players
@@ -51,7 +68,7 @@ test "every bad line is named" {
 }
 
 test "a position or a velocity has to be a number in range" {
-  bad = each("", "fast", "NaN", "inf", "1e999", "-1000000.5")
+  bad = each("", "fast", "NaN", "inf", "1e999")
   expect complaints("{header}1,9,home,0,0,{bad},0")
     == ["line 2: vx has to be a number from -1000000 to 1000000, but it's '{bad}'"]
 }
@@ -182,8 +199,15 @@ test "a blank cell doesn't undo what an earlier line said of the attack" {
 }
 
 test "positions and velocities may be a million from 0" {
-  expect read(header + "0,9,home,1000000,-1000000,-1e6,1e6", TeamNames {}, widest)[0].players
-    == [Player { team: :home, x: 1e6, y: -1e6, vx: -1e6, vy: 1e6 }]
+  expect read(
+    header + "0,9,home,1000000,-1000000,-1e6,0\n0,4,away,0,0,0,1e6",
+    TeamNames {},
+    widest,
+  )[0].players
+    == [
+      Player { team: :home, x: 1e6, y: -1e6, vx: -1e6, vy: 0.0 },
+      Player { team: :away, x: 0.0, y: 0.0, vx: 0.0, vy: 1e6 },
+    ]
 }
 
 test "columns that aren't used may share a name" {
@@ -260,6 +284,7 @@ table Ending    | cells: Str          | is_good: Bool | fits_header: Bool {
   other_team    | ",ref,0,0,0,0,,"    | false         | true
   bad_number    | ",home,0,NaN,0,0,," | false         | true
   off_pitch     | ",home,63,0,0,0,,"  | false         | true
+  too_fast      | ",home,0,0,15,15,," | false         | true
   bad_attacker  | ",home,0,0,0,0,us," | false         | true
   bad_direction | ",home,0,0,0,0,,up" | false         | true
   nothing       | ""                  | false         | false
@@ -299,8 +324,20 @@ test "a player beyond the run-off is off the pitch, however near or far" {
     == ["line 2: player '9' is off the pitch at ({x}, 0)"]
 }
 
-test "a player who's off the pitch says nothing about the attack" {
-  rows = "1,9,home,0,45,0,0,home,left\n1,4,away,0,0,0,0,away,right"
+test "a player above the speed limit is too fast, however little or much" {
+  (vx, vy) = each(
+    ("20.00000000000001", "0"),
+    ("12", "-16.0000000000001"),
+    ("-1000000.5", "0"),
+    ("1.7e308", "1.7e308"),
+  )
+  expect complaints("{header}1,9,home,0,0,{vx},{vy}")
+      .map(line => "{line.cut_text(": velocities").0}")
+    == ["line 2: player '9' is too fast at ({vx}, {vy})"]
+}
+
+test "a player who's off the pitch or too fast says nothing about the attack" {
+  rows = "1,9,home,{each("0,45,0,0", "0,0,0,21")},home,left\n1,4,away,0,0,0,0,away,right"
   expect complaints(attack_header + rows).map(line => "{line.cut(':').0}") == ["line 2"]
 }
 

@@ -54,6 +54,12 @@ spec fn stands_on(row: sheet.Reader, ground: Ground) -> Bool {
     and ground.contains(Vector { x, y })
 }
 
+spec fn keeps_limit(row: sheet.Reader, ground: Ground) -> Bool {
+  float_in(row, "vx") is some(x)
+    and float_in(row, "vy") is some(y)
+    and ground.allows(Vector { x, y })
+}
+
 spec fn player_in(row: sheet.Reader, names: TeamNames) -> Player? {
   if is_ball_row(row, names) { return none }
   Player {
@@ -78,7 +84,8 @@ spec fn ball_in(row: sheet.Reader) -> Ball? {
 }
 
 // Whether a row has a frame and the rest of what it needs. For the ball, that's a position or two
-// blanks. For a player, it's an id, a team, a position on the ground and a velocity.
+// blanks. For a player, it's an id, a team, a position on the ground and a velocity within its
+// limit.
 spec fn is_complete(row: sheet.Reader, names: TeamNames, ground: Ground) -> Bool {
   frame_in(row) is not none
     and if is_ball_row(row, names) {
@@ -87,6 +94,7 @@ spec fn is_complete(row: sheet.Reader, names: TeamNames, ground: Ground) -> Bool
       not text_in(row, "id").is_empty()
         and player_in(row, names) is not none
         and stands_on(row, ground)
+        and keeps_limit(row, ground)
     }
 }
 
@@ -259,6 +267,15 @@ proof fn players_stand_where_rows_do(rows: [sheet.Reader], names: TeamNames, gro
   claim every number: FrameNumber {
     every player in players_in(rows, number, names) {
       ground.contains(Vector { x: player.x, y: player.y })
+    }
+  }
+}
+
+proof fn players_move_as_rows_do(rows: [sheet.Reader], names: TeamNames, ground: Ground) {
+  require every row in rows { is_ball_row(row, names) or keeps_limit(row, ground) }
+  claim every number: FrameNumber {
+    every player in players_in(rows, number, names) {
+      ground.allows(Vector { x: player.vx, y: player.vy })
     }
   }
 }
