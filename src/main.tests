@@ -593,7 +593,7 @@ test "the ball changes no share, and a frame with only a ball is all contested" 
         + "      1    76.0%    21.4%       2.6%        5425        1528              187\n"
         + "      2    76.0%    21.4%       2.6%        5425        1528              187\n"
         + "      3     0.0%     0.0%     100.0%           0           0             7140\n"
-        + "    all    57.0%    16.1%      26.9%       16275        4584             7701\n",
+        + "    all    76.0%    21.4%       2.6%       16275        4584              561\n",
       stderr: warning(4, first: 0),
     }
   })
@@ -1297,5 +1297,46 @@ test "the speed limit never changes a table or a picture" with scenarios {
     picture = picture_of(50)
     expect run_command("{coarse} --speed-limit {limit}", input: counterattack) == usual
     expect usual.exit_code == 0 and picture_of(50) == picture
+  })
+}
+
+// The players are off in frames 25 and 50, and only one is back in frame 100.
+const half_time = """
+  frame,id,team,x,y,vx,vy
+  0,9,home,-6,7,6,0
+  0,4,away,14,-1,5,1
+  25,,ball,,,,
+  50,,ball,0,0,,
+  75,9,home,19,3,7,-1
+  75,4,away,33,4,2,0
+  100,9,home,19,3,7,-1
+  """
+
+test "a frame with no players keeps its row and picture, but isn't in the all row" with scenarios {
+  with_tool(() => {
+    expect run_command(coarse, input: half_time) == table_of(
+      [
+        "      0    55.8%    43.2%       1.0%         164         127                3",
+        "     25     0.0%     0.0%     100.0%           0           0              294",
+        "     50     0.0%     0.0%     100.0%           0           0              294",
+        "     75    77.6%    20.7%       1.7%         228          61                5",
+        "    100   100.0%     0.0%       0.0%         294           0                0",
+        "    all    77.8%    21.3%       0.9%         686         188                8",
+      ],
+      warning(5, first: 0),
+    )
+
+    expect has_picture(25) and has_picture(50)
+  })
+}
+
+test "the all row has no shares if no chosen frame has a player" with scenarios {
+  with_tool(() => {
+    expect offside_rows(half_time, warning(2, first: 25), "--frames 25-50 --columns 21 --rows 14")
+      == [
+        "     25     0.0%     0.0%     100.0%           0           0              294        -",
+        "     50     0.0%     0.0%     100.0%           0           0              294        -",
+        "    all        -        -          -           0           0                0        -",
+      ]
   })
 }
