@@ -72,6 +72,10 @@ spec fn count_chosen(frames: [Frame], options: Options) -> Int {
   frames.count(frame => options.chooses(frame.number))
 }
 
+spec fn count_played(frames: [Frame], options: Options) -> Int {
+  frames.count(frame => options.chooses(frame.number) and not frame.players.is_empty())
+}
+
 // Whether the frame at a position is the next chosen one, after `done` others.
 spec fn is_next_chosen(at: Int, done: Int, frames: [Frame], options: Options) -> Bool {
   0 <= at < frames.size
@@ -79,11 +83,24 @@ spec fn is_next_chosen(at: Int, done: Int, frames: [Frame], options: Options) ->
     and count_chosen(frames[..at], options) == done
 }
 
-// Whether each count is the sum of those of the frames that have been counted so far.
-spec fn is_sum_of_frames(tally: Tally) -> Bool {
-  tally.home == Tally.of.calls.sum(call => call.result?.home else 0)
-    and tally.away == Tally.of.calls.sum(call => call.result?.away else 0)
-    and tally.contested == Tally.of.calls.sum(call => call.result?.contested else 0)
+// Given a tally for each chosen frame in turn, these are the tallies of those that have players.
+spec fn played_tallies(tallies: [Tally?], frames: [Frame], options: Options) -> [Tally?] {
+  decreases frames.size
+
+  frame = frames.last() else return []
+  earlier = frames[..frames.size - 1]
+  if not options.chooses(frame.number) { return played_tallies(tallies, earlier, options) }
+  if tallies.is_empty() { return [] }
+  rest = played_tallies(tallies[..tallies.size - 1], earlier, options)
+  if frame.players.is_empty() { rest } else { rest + [tallies[tallies.size - 1]] }
+}
+
+// Whether each count is the sum of those of the chosen frames that have players.
+spec fn is_sum_of_frames(sum: Tally, frames: [Frame], options: Options) -> Bool {
+  played = played_tallies(Tally.of.calls.map(call => call.result), frames, options)
+  sum.home == played.sum(tally => tally?.home else 0)
+    and sum.away == played.sum(tally => tally?.away else 0)
+    and sum.contested == played.sum(tally => tally?.contested else 0)
 }
 
 // Whether a frame is chosen, and either team has fewer than 11 players in it.
@@ -162,8 +179,8 @@ fn run(options: Options) {
       and identical(painted, surface)
   }
 
-  // The table has a row for each chosen frame in turn, and then one for them all. In each, the
-  // counts add up to the number of points.
+  // The table has a row for each chosen frame in turn, and then one for those with players. In
+  // each, the counts add up to the number of points.
   spec points = options.columns * options.rows
   claim before report.row(label, tally, _, _) {
     row = report.row.calls.size
@@ -177,8 +194,8 @@ fn run(options: Options) {
           and cells == points
       } else {
         label == "all"
-          and is_sum_of_frames(tally)
-          and cells == points * count_chosen(frames, options)
+          and is_sum_of_frames(tally, frames, options)
+          and cells == points * count_played(frames, options)
       }
   }
 
@@ -186,6 +203,7 @@ fn run(options: Options) {
     last read_frames returned frames
       and picture.paint.calls.size == count_chosen(frames, options)
       and Model.surface.calls.size == count_chosen(frames, options)
+      and Tally.of.calls.size == count_chosen(frames, options)
       and report.row.calls.size == count_chosen(frames, options) + 1
   }
 
@@ -216,8 +234,10 @@ fn run(options: Options) {
     invariant done == count_chosen(frames[..at], options)
     invariant picture.paint.calls.size == done and Model.surface.calls.size == done
     invariant io.save.calls.size == done and io.save never failed
-    invariant report.row.calls.size == done and is_sum_of_frames(overall)
-    invariant overall.home + overall.away + overall.contested == points * done
+    invariant report.row.calls.size == done and Tally.of.calls.size == done
+    invariant is_sum_of_frames(overall, frames[..at], options)
+    invariant overall.home + overall.away + overall.contested
+      == points * count_played(frames[..at], options)
     invariant is_last_said(attack, frames[..at], options)
 
     // A skipped frame may still say who attacks in those that follow.

@@ -1089,7 +1089,7 @@ test "a chosen frame has the row and picture of a whole run, and no other frame 
 }
 
 fn count_in(row: Str, column: Size) -> Int {
-  row.words().list()[column].to_int() else panic("every frame is judged")
+  row.words().list()[column].to_int() else panic("the column has a count")
 }
 
 test "the README's example of choosing frames prints its table" with scenarios {
@@ -1338,5 +1338,22 @@ test "the all row has no shares if no chosen frame has a player" with scenarios 
         "     50     0.0%     0.0%     100.0%           0           0              294        -",
         "    all        -        -          -           0           0                0        -",
       ]
+  })
+}
+
+test "the all row sums just the chosen frames that have players" (lineups: Lineups) with scenarios {
+  flags = each("", "--offside")
+  played =
+    numbers_of(lineups, lineup => lineup.is_chosen and lineup.home.size + lineup.away.size > 0)
+  with_tool(() => {
+    rows = run_lineups(lineups, flags).stdout.lines().map(line => "{line}")
+    counted = rows.filter(row => played.any(number => row.trim().starts_with("{number} ")))
+    overall = rows[rows.size - 1]
+    expect counted.size == played.size
+    for column in 4..7 {
+      expect count_in(overall, column) == counted.sum(row => count_in(row, column))
+    }
+
+    expect (overall.words().list()[1..4].join(" ") == "- - -") == played.is_empty()
   })
 }
