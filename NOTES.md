@@ -7,7 +7,7 @@ None.
 1. At every grid point, the two teams' probabilities sum to one.
 2. The team that can get to a point sooner is never the less likely to win it. With `--offside`, that's the team whose quickest onside player does.
 3. Every grid point is the center of a cell inside the pitch, and there are columns times rows of them.
-4. The cells that each team controls and the contested cells add up to the number of points, in each frame and over all of them.
+4. The cells that each team controls and the contested cells add up to the number of points, in each frame and over all that the `all` row counts.
 5. A player id that appears twice in a frame is rejected along with its line, and so is a player with no team.
 6. In every picture, the attacking team plays from left to right, going by what the file last said at or before that frame, or else by the options. That includes what it said in frames that `--frames` skips.
 7. A file with a player beyond the run-off never gives a table or a picture, and nobody within it is rejected for where they stand.
@@ -18,6 +18,7 @@ None.
 12. Each chosen frame gets exactly one row and one picture, and no other frame gets either. Without `--frames`, every frame is chosen.
 13. A run that succeeds warns exactly when a chosen frame is short.
 14. A file with a player above the speed limit never gives a table or a picture, and nobody within it is rejected for their speed.
+15. The `all` row's counts are the sums over just the chosen frames that have players.
 
 ## Other rules
 - Rows may come in any order, and frames are printed in order of their numbers. Other columns are ignored, even if they share a name, but a column that's used can't be given twice.
@@ -43,7 +44,7 @@ None.
 - The speed limit allows about one part in 10^15 for rounding, so that a speed that's exactly at it is accepted in any decimals. Neither `vx` nor `vy` may be above it at all. A player who's both off the pitch and too fast is called off the pitch.
 - The run-off's limit is rounded to a nanometer where that widens it, so that with `--length 90.1 --run-off 0.3`, an x of 45.35 is exactly at it.
 - Probabilities are rounded to millionths before they're compared with the threshold, which is at least 0.5 and less than 1.
-- The teams' shares are rounded to a tenth of a percent, and the contested share is what's left of 100%. The `all` row counts every cell of every chosen frame.
+- The teams' shares are rounded to a tenth of a percent, and the contested share is what's left of 100%.
 - The flip is a half turn and not a mirror image, so a left winger stays on the attack's left.
 - A player's disc covers the arrow of one who's barely moving: under about 1 meter a second, on a full-size pitch.
 - A ball that's off the pitch is drawn too, if it's inside the picture.

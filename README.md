@@ -85,7 +85,7 @@ A CSV file, or `-` for standard input, with a row for each player in each frame,
 
 In the name `home_direction`, the underscore may be one space, hyphen or dot, or be left out, as in `homeDirection`. Two spellings in one header are the same column given twice, which refuses the file. No other name is guessed at.
 
-A row is the ball's if its `team` is `ball`, or the name that you give to `--ball` instead, which can't be blank or a team's. The ball isn't a player, so its `id`, `vx` and `vy` are ignored and may be blank, and the run-off doesn't apply. Its `x` and `y` are numbers within a million of 0, or both blank if the cameras lost it, and then the frame has no ball. It never carries over from another frame. One blank alone is a bad line, and so is a frame's second ball row, even if either is blank or bad. The row may give `attacking` and `home_direction`, but `attacking` can't name the ball. In a frame with only a ball row, every cell is contested. Without `--offside`, the ball is only drawn.
+A row is the ball's if its `team` is `ball`, or the name that you give to `--ball` instead, which can't be blank or a team's. The ball isn't a player, so its `id`, `vx` and `vy` are ignored and may be blank, and the run-off doesn't apply. Its `x` and `y` are numbers within a million of 0, or both blank if the cameras lost it, and then the frame has no ball. It never carries over from another frame. One blank alone is a bad line, and so is a frame's second ball row, even if either is blank or bad. The row may give `attacking` and `home_direction`, but `attacking` can't name the ball. Without `--offside`, the ball is only drawn.
 
 A frame that doesn't give `attacking` takes it from the nearest lower-numbered frame that does, in whatever order the rows come. So does `home_direction`, separately. Nothing carries backwards: until the first frame that gives a column, `--attacking` (home by default) or `--home-direction` (right by default) serves.
 
@@ -102,6 +102,8 @@ A missing player's space goes to others, in a table that looks right. A frame is
 
 The warning changes no row, picture or exit code. The command can't tell why a player is missing, so **a sending-off or a small-sided game is warned of too.**
 
+A frame with no players at all, as at half time, keeps its row and its picture, in which every cell is contested. But it adds nothing to the `all` row, where a frame with any player still counts. If no chosen frame has a player, the `all` row has `-` for each share, and 0 for each count of cells.
+
 ## What's proved and what's tested
 The proofs start from the options as read, and from the rows that the CSV library gives. They end at the numbers for the table, and at what's handed over to be painted. Reading, printing and painting are only tested, except where a rule below says more.
 
@@ -111,8 +113,8 @@ The probabilities and the table:
 - Every grid point is inside the pitch, within a nanometer of its cell's center, and there are columns times rows of them.
 - A team's time at a point is that of its quickest player who isn't left out.
 - Each team's count is the number of cells where it's above the threshold. With the contested cells, a frame's counts add up to the number of points.
-- The `all` row's counts are the sums of the chosen frames' counts, and add up to the number of points times the number of those frames.
-- The three shares are never negative, and add up to exactly 100%. That each share matches its count is only tested.
+- The `all` row's counts are the sums over just the chosen frames that have players, and add up to the number of points times the number of those frames.
+- The three shares of a row with any cells are never negative, and add up to exactly 100%. That each share matches its count is only tested, and so is the `-` of a row with none.
 
 The file:
 - One bad row is enough to refuse the file. The command then exits with 1, before any picture or row of the table.

@@ -262,7 +262,7 @@ fn run(options: Options) {
     tally = Tally.of(surface, options.threshold)
     left_out = verdict?.offside.size
     print_line(report.row("{frame.number}", tally, left_out, options.offside))
-    overall = overall.plus(tally)
+    if not players.is_empty() { overall = overall.plus(tally) }
     if left_out is some(count) { overall_offside = (overall_offside else 0) + count }
   }
 

@@ -34,6 +34,8 @@ type TeamColor = Color where it.alpha() == 255, "can't be transparent"
 // their lines are still checked, and may still give the attack.
 // If either team has fewer than 11 players in a chosen frame, the run ends with a warning on
 // standard error. It changes nothing else, and a sending-off or a small-sided game gets it too.
+// A frame with no players keeps its row and picture, but adds nothing to the all row, whose shares
+// are - if no chosen frame has a player.
 pub data Options {
   tracking: cli.FileOrDash,  // a UTF-8 CSV file with the columns frame, id, team, x, y, vx and vy
   folder: cli.File,  // where to write a PPM picture of each frame

@@ -1,5 +1,5 @@
 // The table of shares that the command prints.
-import ./shares { Tally }
+import ./shares { Percent, Tally }
 
 const titles: List<Text> = [
   "frame", "home", "away", "contested", "home_cells", "away_cells", "contested_cells", "offside",
@@ -9,16 +9,14 @@ const narrowest_column = 7
 
 pub fn header(shows_offside: Bool) -> Text { line(titles, shows_offside) }
 
-// `offside` is none if no frame of the row was judged.
+// A tally of no cells has no shares. `offside` is none if no frame of the row was judged.
 pub fn row(label: Str, tally: Tally, offside: Size?, shows_offside: Bool) -> Text {
-  require tally.total() > 0
-
-  percents = tally.shares()
+  percents = if tally.total() > 0 { some(tally.shares()) } else { none }
   cells: List<Text> = [
     label,
-    "{percents.home}%",
-    "{percents.away}%",
-    "{percents.contested}%",
+    share(percents?.home),
+    share(percents?.away),
+    share(percents?.contested),
     "{tally.home}",
     "{tally.away}",
     "{tally.contested}",
@@ -26,6 +24,10 @@ pub fn row(label: Str, tally: Tally, offside: Size?, shows_offside: Bool) -> Tex
   ]
 
   line(cells, shows_offside)
+}
+
+fn share(percent: Percent?) -> Text {
+  if percent is some(known) { "{known}%" } else { "-" }
 }
 
 fn line(cells: [Text], shows_offside: Bool) -> Text {
