@@ -1357,3 +1357,44 @@ test "the all row sums just the chosen frames that have players" (lineups: Lineu
     expect (overall.words().list()[1..4].join(" ") == "- - -") == played.is_empty()
   })
 }
+
+fn stray_quote(line: Int) -> Text {
+  "pitch-control: line {line}: a cell has a line break and a row's worth of commas,"
+    + " so a stray quote may have swallowed rows\n"
+}
+
+test "ditto marks that swallow rows refuse the file" with scenarios {
+  input = """
+    frame,id,team,x,y,vx,vy,note
+    0,9,home,16,2,6,-2,pressing
+    0,10,home,5,-6,6,1,"
+    0,21,away,47,0,0,0,"
+    0,25,away,21,6,4,-1,
+    """
+
+  with_tool(() => {
+    expect run_command(coarse, input: input)
+      == CommandResult { exit_code: 1, stderr: stray_quote(3) }
+    expect not has_picture(0)
+  })
+}
+
+test "a note may still span lines, and a player may run at a raised limit" with scenarios {
+  input = """
+    frame,id,team,x,y,vx,vy,note
+    0,9,home,16,2,15,-20,"late run,
+    far post"
+    0,21,away,47,0,0,0,
+    0,,ball,10,0,40,5,
+    """
+
+  with_tool(() => {
+    expect run_command("{coarse} --speed-limit 25", input: input) == table_of(
+      [
+        "      0    81.3%    18.0%       0.7%         239          53                2",
+        "    all    81.3%    18.0%       0.7%         239          53                2",
+      ],
+      warning(1, first: 0),
+    )
+  })
+}
