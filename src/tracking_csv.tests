@@ -436,3 +436,58 @@ test "no other name is guessed at" {
     each("v_x", "v x", "at-tacking", "direction", "home_dir", "ho me_direction", "homedirection_")
   expect complaints("frame,id,team,x,y,vx,vy,{name}\n1,9,home,0,0,0,0,nonsense") == []
 }
+
+fn stray_quote(line: Int) -> Text {
+  "line {line}: a cell has a line break and a row's worth of commas,"
+    + " so a stray quote may have swallowed rows"
+}
+
+// A cell that's replaced by a ditto mark. Line 0 is the header.
+type Line = Int where 0 <= it <= 4
+type Column = Int where 0 <= it <= 8
+data Ditto { line: Line, column: Column }
+
+// The header and four players, with a column of notes at each end.
+fn with_dittos(dittos: [Ditto], ending: Str) -> Text {
+  var lines: List<Text> = ["note,frame,id,team,x,y,vx,vy,note"]
+  for id in 1..=4 { lines.push(",1,{id},home,0,0,0,0,") }
+  for ditto in dittos {
+    var cells = lines[ditto.line].split(',').map(cell => "{cell}")
+    cells[ditto.column] = "\""
+    lines[ditto.line] = cells.join(",")
+  }
+
+  lines.join(ending)
+}
+
+test "wherever ditto marks are, they never lose a player from a file that's accepted" (
+  dittos: List<(Line, Bool)>,
+) {
+  marks = dittos.map(((line, is_first)) => Ditto { line, column: if is_first { 0 } else { 8 } })
+  frames = read(with_dittos(marks, each("\n", "\r\n")), TeamNames {}, usual) catch _ { return }
+  expect frames.sum(frame => frame.players.size) == 4
+}
+
+test "two ditto marks in any column are a stray quote, on the line of the first" {
+  (column, first) = (each(0..9), each(0..4))
+  dittos = [Ditto { line: first, column }, Ditto { line: each(first + 1..5), column }]
+  expect complaints(with_dittos(dittos, each("\n", "\r\n"))) == [stray_quote(first + 1)]
+}
+
+test "a cell is only refused if it has both a line break and a row's worth of commas" {
+  (notes, commas) = (each(1..4), each(0..11))
+  (before, after) = each(("", ""), ("\r", ""), ("\n", ""), ("", "\n"), ("a\r\n", "b"))
+  is_in_header = each(false, true)
+  note = quoted("{before}{",".repeat(commas)}{after}")
+  padding = ",".repeat(notes)
+  text = "frame,id,team,x,y,vx,vy{padding}{if is_in_header { note } else { "" }}\n"
+    + "1,9,home,0,0,0,0{padding}{if is_in_header { "" } else { note }}"
+
+  is_stray = note.has('\n') and commas >= 6 + notes
+  expect complaints(text)
+    == if is_stray {
+      [stray_quote(if is_in_header { 1 } else { 2 })]
+    } else {
+      []
+    }
+}
