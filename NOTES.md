@@ -29,8 +29,9 @@ None.
 - A line's number counts blank lines, and line breaks inside quotes. A row that spans lines is named by its first.
 - A row for a referee is rejected, since it's on neither team. So is a row for `ball`, if `--ball` gives another name.
 - A team can only be called `ball` if `--ball` gives the ball another name. A name of nothing but spaces is blank.
-- Each ball row after a frame's first is a "second ball", whatever else is wrong with its cells.
+- Each ball row after a frame's first is a "second ball", whatever else is wrong with its cells, short of a stray quote.
 - A row with the wrong number of cells is rejected, and none of its cells is read.
+- A stray quote is named in place of any other fault of its row, or of the header. After one in the header, no row is checked. A CR with no LF isn't a line break in a cell.
 - A misplaced or unclosed quote, or a CR with no LF, is the last fault that's listed. It's named by the line that it's on.
 - A file with no frames is refused.
 - A number in `--frames` is ASCII digits alone, with no sign, and may be of any size. Tabs and line breaks around an item are ignored like spaces, but a space inside one, as in `5 - 9`, is a bad option. If `--frames` is given twice, the last list counts, as with any option.

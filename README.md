@@ -93,6 +93,8 @@ A line is bad if its player stands more than the run-off beyond a goal line or a
 
 A line is also bad if its player's speed, from `vx` and `vy` together, is above `--speed-limit SPEED`. Exactly at the limit is accepted. The limit is from 0 to 1,000,000 meters a second, and 20 by default. It's separate from `--top-speed`, and never changes a probability. That catches most velocities in centimeters a second, but **wrong units that fit under the limit, such as meters a frame, aren't noticed.**
 
+Two stray quotes, such as ditto marks in a column of notes, make one cell of the rows between them. So a row, or the header, is a bad line if one of its cells has both a line break and a row's worth of commas: 7 or more, if there are 8 columns. It's named by its first line. Other cells may still span lines, but **a real note that spans lines is refused too, if it has that many commas.**
+
 If any line is bad, the command lists the bad lines by number, writes nothing and exits with 1. If the file isn't UTF-8, it names only the first line with such a byte, and no other fault. It exits with 2 for a bad option, or a file that can't be read or written. That includes the table, so a closed pipe, as after `| head`, ends the run with a message.
 
 ## Missing players
@@ -118,7 +120,7 @@ The probabilities and the table:
 
 The file:
 - One bad row is enough to refuse the file. The command then exits with 1, before any picture or row of the table.
-- A row is in the list of bad lines if it has no team, repeats an id in its frame, is a frame's second ball, or has a player beyond the run-off or above the speed limit. The exceptions are a file that isn't UTF-8, a refused header, and broken CSV above the row.
+- A row is in the list of bad lines if it has no team or a stray quote, repeats an id in its frame, is a frame's second ball, or has a player beyond the run-off or above the speed limit. The exceptions are a file that isn't UTF-8, a refused header, and broken CSV above the row.
 - No picture or row of the table comes from a file with a player more than a nanometer beyond the run-off, and a position within the run-off never makes a row bad.
 - No picture or row of the table comes from a file with a player more than a nanometer a second above the speed limit, and a velocity within the limit never makes a row bad. The speed here is what the math library's `hypot` gives, which is only tested.
 - If the header is accepted, the CSV is unbroken and every row is good, no line is called bad.
@@ -148,7 +150,7 @@ The team that arrives sooner gets at least an even chance.
 ### Only tested
 - That a good file and a good `--frames` list lead to a finished run. The proofs would allow the command to refuse them.
 - Reading the options: which values and lists are accepted, and that the model's settings, the names of the teams and the ball, the colors and the size take effect.
-- Reading the file into rows: refusing one that isn't UTF-8, which headers are accepted, dropping the spaces around quotes, finding a row's cells, and counting lines.
+- Reading the file into rows: refusing one that isn't UTF-8, which headers are accepted, dropping the spaces around quotes, finding a row's cells, telling which have a stray quote, and counting lines.
 - The formula for a player's time, the probabilities' values and the blend at each pixel, which are compared with plain models.
 - That limits with decimals are met exactly, as for a player at a run-off's limit of 45.35, at the speed limit, or just 2 meters from the ball.
 - The `offside` column, and its sum.

@@ -20,6 +20,7 @@ type TeamColor = Color where it.alpha() == 255, "can't be transparent"
 // Velocities are meters a second. So is --speed-limit, and a file with a player above it is
 // refused. A frame with no attacking or home_direction keeps that of the nearest earlier frame that
 // has one. The underscore in home_direction may be one space, hyphen or dot, or be left out.
+// A cell with both a line break and a row's worth of commas is refused as a stray quote.
 // A frame may have one row for the ball, whose x and y are both blank if the cameras lost it. Its
 // id, vx and vy are ignored, the run-off doesn't apply, and it never carries over between frames.
 // With --offside, a frame is judged if its ball is on the pitch and it has two or more defenders.

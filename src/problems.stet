@@ -4,6 +4,7 @@ import csv
 pub type Problem =
   | not_utf8
   | bad_csv(csv.ErrorKind)
+  | stray_quote
   | missing_column(name: Text)
   | repeated_column(name: Text)
   | bad_frame_number(cell: Text)
@@ -24,6 +25,7 @@ pub fn BadLine.message(self) -> Text {
   reason: Text = match @problem {
     :not_utf8 => "the tracking data isn't UTF-8 text"
     :bad_csv(kind) => "{kind.message()}"
+    :stray_quote => "a cell has a line break and a row's worth of commas, so a stray quote may have swallowed rows"
     :missing_column(name) => "there's no column called '{name}'"
     :repeated_column(name) => "there's more than one column called '{name}'"
     :bad_frame_number(cell) => "frame has to be a whole number, 0 or more, but it's '{cell}'"

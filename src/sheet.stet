@@ -25,6 +25,12 @@ pub fn Reader.next(edit self) -> Bool {
 // Whether the row has one cell for each column. If it doesn't, any of them may be out of place.
 pub fn Reader.fits_header(self) -> Bool { @rows.row.size == @names.size }
 
+// Whether a cell has both a line break and a row's worth of commas. That's valid CSV, but it's what
+// two stray quotes make of the rows between them.
+pub fn Reader.has_stray_quote(self) -> Bool {
+  @rows.row.any(cell => cell.has('\n') and cell.count(",") >= @names.size - 1)
+}
+
 // The line on which the row starts.
 pub fn Reader.line(self) -> Size { @rows.line }
 

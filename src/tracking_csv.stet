@@ -59,6 +59,11 @@ pub fn read(text: Str, names: TeamNames, ground: Ground) -> List<Frame> {
     }
   }
 
+  // And one with a stray quote.
+  claim every row in file {
+    if row.has_stray_quote() { fails Rejected(rejected) and lists(rejected.lines, row) }
+  }
+
   claim if succeeds {
     every frame in result {
       every player in frame.players { ground.contains(Vector { x: player.x, y: player.y }) }
@@ -161,6 +166,10 @@ fn column_name(heading: Str) -> Text {
 
 fn rows_of(text: Str) -> sheet.Reader {
   rows = sheet.Reader.new(text, column_name)
+  if rows.has_stray_quote() {
+    fail Rejected { lines: [BadLine { line: rows.line(), problem: :stray_quote }] }
+  }
+
   missing = required_columns.filter(name => not rows.names.has(name))
   repeated = (required_columns + optional_columns).filter(
     name => rows.names.count(other => other == name) > 1
@@ -228,19 +237,33 @@ fn add_row(edit tracking: Tracking, row: sheet.Reader, names: TeamNames, ground:
     }
   }
 
-  if not row.fits_header() { fail Problem.bad_csv(:wrong_cell_count) }
-  number = frame_number(cell(row, "frame"))
-
   // The row is noted before it's read, so that a repeat is found even if the rest of it is bad.
+  // A stray quote is named before any other fault, since it may be the cause.
+  number = note_row(edit tracking, row, names) catch problem {
+    fail if row.has_stray_quote() { Problem.stray_quote } else { problem }
+  }
+
+  if row.has_stray_quote() { fail Problem.stray_quote }
   if names.is_ball(cell(row, "team")) {
-    tracking.add_ball_line(number, row.line())
     tracking.set_ball(number, read_ball(row))
   } else {
-    tracking.add_id(number, cell(row, "id"), row.line())
     tracking.add_player(number, read_player(row, names, ground))
   }
 
   tracking.set_attack(number, attacking(row, names), home_direction(row))
+}
+
+// Notes that the row's player or ball appears in its frame, and returns the frame's number.
+fn note_row(edit tracking: Tracking, row: sheet.Reader, names: TeamNames) -> FrameNumber {
+  if not row.fits_header() { fail Problem.bad_csv(:wrong_cell_count) }
+  number = frame_number(cell(row, "frame"))
+  if names.is_ball(cell(row, "team")) {
+    tracking.add_ball_line(number, row.line())
+  } else {
+    tracking.add_id(number, cell(row, "id"), row.line())
+  }
+
+  number
 }
 
 fn read_player(row: sheet.Reader, names: TeamNames, ground: Ground) -> Player {

@@ -491,3 +491,25 @@ test "a cell is only refused if it has both a line break and a row's worth of co
       []
     }
 }
+
+test "a stray quote is named before a row's other faults, and hides no other line's" {
+  rows = """
+    frame,id,team,x,y,vx,vy,note
+    1,9,home,0,0,0,0,"
+    1,4,away,0,0,0,0,"
+    1,9,home,0,0,0,0,
+    1,9,home,0,0,0,0,"
+    1,5,away,0,0,0,0,"
+    1,6,home,0,0,0,"
+    1,7,away,0,0,0,0,"
+    1,8,,0,0,0,0,
+    """
+
+  expect complaints(rows) == [
+    stray_quote(2),
+    "line 4: player '9' appears twice in frame 1, first on line 2",
+    stray_quote(5),
+    stray_quote(7),
+    "line 9: player '8' has no team",
+  ]
+}

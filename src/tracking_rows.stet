@@ -83,11 +83,12 @@ spec fn ball_in(row: sheet.Reader) -> Ball? {
   }
 }
 
-// Whether a row has a frame and the rest of what it needs. For the ball, that's a position or two
-// blanks. For a player, it's an id, a team, a position on the ground and a velocity within its
-// limit.
+// Whether a row has no stray quote, and has a frame and the rest of what it needs. For the ball,
+// that's a position or two blanks. For a player, it's an id, a team, a position on the ground and a
+// velocity within its limit.
 spec fn is_complete(row: sheet.Reader, names: TeamNames, ground: Ground) -> Bool {
-  frame_in(row) is not none
+  not row.has_stray_quote()
+    and frame_in(row) is not none
     and if is_ball_row(row, names) {
       is_lost(row) or ball_in(row) is not none
     } else {
