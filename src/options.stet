@@ -17,9 +17,9 @@ type TeamColor = Color where it.alpha() == 255, "can't be transparent"
 
 // Shows which team would win a loose ball at each point of a football pitch.
 // Positions are meters from the center spot. A file with a player beyond the run-off is refused.
-// Velocities are meters a second. So is --speed-limit, and a file with a player above it is
-// refused. A frame with no attacking or home_direction keeps that of the nearest earlier frame that
-// has one. The underscore in home_direction may be one space, hyphen or dot, or be left out.
+// Velocities are meters a second. A file with a player above the speed limit is refused too.
+// A frame with no attacking or home_direction keeps that of the nearest earlier frame that has one.
+// The underscore in home_direction may be one space, hyphen or dot, or be left out.
 // A cell with both a line break and a row's worth of commas is refused as a stray quote.
 // A frame may have one row for the ball, whose x and y are both blank if the cameras lost it. Its
 // id, vx and vy are ignored, the run-off doesn't apply, and it never carries over between frames.

@@ -46,9 +46,22 @@ rm -r finest
 
 # Ten seconds of a whole match, and its last frames.
 frames 135000 > match.csv
-"$PROGRAM" match.csv goal --size 100 --frames 1200,1810-2060,134990- > table
+"$PROGRAM" match.csv goal --size 100 --frames 1200,1810-2060,134990- > table 2> errors
 expect_table 262 7140
 test "$(ls goal | wc -l)" -eq 262
+test ! -s errors
+
+# The same match, which has lost its last line.
+sed '$d' match.csv | "$PROGRAM" - goal --size 100 --frames 134990- > table 2> errors
+expect_table 10 7140
+grep -q 'warning: .* in 1 frame, starting with frame 134999$' errors
+
+# The same match, all swallowed by two ditto marks.
+code=0
+{ echo 'frame,id,team,x,y,vx,vy,note'; echo '0,a,home,0,0,0,0,"'; cat match.csv; echo '"'; } \
+  | "$PROGRAM" - match 2> errors || code=$?
+test "$code" -eq 1
+grep -q 'line 2: .*stray quote' errors
 
 # The same match, whose last line repeats an id.
 code=0
