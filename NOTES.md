@@ -1,7 +1,7 @@
 # Notes
 
 ## Open questions
-None.
+Should a header whose cell spans lines always be refused? A ditto mark that ends the header, with another that starts the next line, joins that line to the header. That doubles the columns, and so the commas that make a row's worth. If every later row is joined in the same way, the file is accepted without some of its players, and only the warning of short frames tells of it. For now it's accepted, since other cells may span lines.
 
 ## Rules that must always hold
 1. At every grid point, the two teams' probabilities sum to one.

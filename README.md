@@ -93,7 +93,7 @@ A line is bad if its player stands more than the run-off beyond a goal line or a
 
 A line is also bad if its player's speed, from `vx` and `vy` together, is above `--speed-limit SPEED`. Exactly at the limit is accepted. The limit is from 0 to 1,000,000 meters a second, and 20 by default. It's separate from `--top-speed`, and never changes a probability. That catches most velocities in centimeters a second, but **wrong units that fit under the limit, such as meters a frame, aren't noticed.**
 
-Two stray quotes, such as ditto marks in a column of notes, make one cell of the rows between them. So a row, or the header, is a bad line if one of its cells has both a line break and a row's worth of commas: 7 or more, if there are 8 columns. It's named by its first line. Other cells may still span lines, but **a real note that spans lines is refused too, if it has that many commas.**
+Two stray quotes, such as ditto marks in a column of notes, make one cell of the rows between them. So a row, or the header, is a bad line if one of its cells has both a line break and a row's worth of commas: 7 or more, if the header has 8 columns as it's read. It's named by its first line. Other cells may still span lines, but **a real note that spans lines is refused too, if it has that many commas.**
 
 If any line is bad, the command lists the bad lines by number, writes nothing and exits with 1. If the file isn't UTF-8, it names only the first line with such a byte, and no other fault. It exits with 2 for a bad option, or a file that can't be read or written. That includes the table, so a closed pipe, as after `| head`, ends the run with a message.
 

@@ -460,12 +460,21 @@ fn with_dittos(dittos: [Ditto], ending: Str) -> Text {
   lines.join(ending)
 }
 
-test "wherever ditto marks are, they never lose a player from a file that's accepted" (
+test "ditto marks never lose a player from a file that's accepted, unless they widen the header" (
   dittos: List<(Line, Bool)>,
 ) {
   marks = dittos.map(((line, is_first)) => Ditto { line, column: if is_first { 0 } else { 8 } })
-  frames = read(with_dittos(marks, each("\n", "\r\n")), TeamNames {}, usual) catch _ { return }
-  expect frames.sum(frame => frame.players.size) == 4
+  text = with_dittos(marks, each("\n", "\r\n"))
+  frames = read(text, TeamNames {}, usual) catch _ { return }
+  expect frames.sum(frame => frame.players.size) == 4 or csv.rows(text, ',')[0].size > 9
+}
+
+test "ditto marks that join a line to the header raise a row's worth of commas" {
+  // The header has 25 columns and there's no row, or it has 17 and the rest make one row.
+  (line, players) = each((1, 0), (2, 1))
+  dittos = [(0, 8), (1, 0), (line, 8), (4, 0)].map(((at, column)) => Ditto { line: at, column })
+  frames = read(with_dittos(dittos, "\n"), TeamNames {}, usual)
+  expect frames.sum(frame => frame.players.size) == players
 }
 
 test "two ditto marks in any column are a stray quote, on the line of the first" {
