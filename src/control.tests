@@ -1,12 +1,10 @@
 import ./pitch { Pitch }
+import ./samples { standing, usual_model }
 
-const usual = Model { reaction_time: 0.7, top_speed: 5.0, sharpness: 4.0 }
 const small_grid = Grid { pitch: Pitch { length: 100.0, width: 60.0 }, columns: 5, rows: 3 }
 
-fn standing(team: Team, x: F64, y: F64) -> Player { Player { team, x, y, vx: 0.0, vy: 0.0 } }
-
 test "a player drifts while reacting, and then runs at top speed" {
-  model = Model { ..usual, reaction_time: 0.5 }
+  model = Model { ..usual_model, reaction_time: 0.5 }
   runner = Player { team: :home, x: 1.0, y: 2.0, vx: 4.0, vy: -2.0 }  // Reacts at (3, 1).
   expect model.arrival_time(runner, Vector { x: 3.0, y: 1.0 }) == 0.5
   expect model.arrival_time(runner, Vector { x: 9.0, y: 9.0 }) == 2.5
@@ -14,16 +12,16 @@ test "a player drifts while reacting, and then runs at top speed" {
 
 test "a velocity above the top speed counts in full" {
   runner = Player { team: :home, x: 0.0, y: 0.0, vx: 60.0, vy: -80.0 }
-  model = Model { ..usual, reaction_time: 0.5 }
+  model = Model { ..usual_model, reaction_time: 0.5 }
   expect model.arrival_time(runner, Vector { x: 30.0, y: -40.0 }) == 0.5
 }
 
 test "a lead turns into odds by the logistic curve" {
-  expect usual.chances(2.0, 2.0).home == 0.5
-  expect usual.chances(2.0, 2.25).home == 0.731059
-  expect usual.chances(2.5, 2.0).home == 0.119203
-  expect Model { ..usual, sharpness: 8.0 }.chances(2.0, 2.25).home == 0.880797
-  expect usual.chances(1.0, 1000.0).home == 1
+  expect usual_model.chances(2.0, 2.0).home == 0.5
+  expect usual_model.chances(2.0, 2.25).home == 0.731059
+  expect usual_model.chances(2.5, 2.0).home == 0.119203
+  expect Model { ..usual_model, sharpness: 8.0 }.chances(2.0, 2.25).home == 0.880797
+  expect usual_model.chances(1.0, 1000.0).home == 1
 }
 
 // The claims of `chances` rest on a check that panics, so this looks for times that would reach it.
@@ -36,7 +34,7 @@ test "any two times give chances, however near or far apart they are" (model: Mo
 
 test "running toward a point beats standing as far from it" {
   runner = Player { team: :away, x: 10.0, y: 0.0, vx: -5.0, vy: 0.0 }
-  expect usual.chances_at([standing(:home, -10.0, 0.0), runner], Vector.zero()).away > 0.9
+  expect usual_model.chances_at([standing(:home, -10.0, 0.0), runner], Vector.zero()).away > 0.9
 }
 
 test "a team that's alone wins everywhere" (model: Model, player: Player) {

@@ -1,11 +1,9 @@
 import ./control { Model }
 import ./pitch { Grid }
 import ./players { Team }
+import ./samples { home_to_right, standing }
 
 const usual = Pitch { length: 105.0, width: 68.0 }
-const home_to_right = Attack { team: :home, home_direction: :right }
-
-fn standing(team: Team, x: F64, y: F64) -> Player { Player { team, x, y, vx: 0.0, vy: 0.0 } }
 
 // Home attacks to the right, and everyone stands well away from the ball, along y = 20.
 fn judged(attackers: [F64], defenders: [F64], ball_x: F64) -> Verdict? {

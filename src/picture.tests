@@ -1,5 +1,6 @@
 import ./canvas { Pixel }
 import ./control { Model }
+import ./samples { home_to_right, standing, usual_model }
 
 const red: Pixel = [255, 0, 0]
 const blue: Pixel = [0, 0, 255]
@@ -7,9 +8,18 @@ const blue: Pixel = [0, 0, 255]
 // With this style and grid, a meter is 10 pixels, and the center spot is at (500, 350).
 const red_and_blue = Style { size: 1000, home_color: srgb(0xff0000), away_color: srgb(0x0000ff) }
 const meter_grid = Grid { pitch: Pitch { length: 90.0, width: 60.0 }, columns: 90, rows: 60 }
-const home_to_right = Attack { team: :home, home_direction: :right }
 
-fn standing(team: Team, x: F64, y: F64) -> Player { Player { team, x, y, vx: 0.0, vy: 0.0 } }
+// This is -1 if the attack's picture is turned half round, and 1 if it isn't. It doesn't use
+// `Attack.direction`, which it checks.
+fn turn_of(attack: Attack) -> Int {
+  if (attack.team == :home) == (attack.home_direction == :right) { 1 } else { -1 }
+}
+
+// The player of the tracking data who appears as `shown` in a picture of this attack.
+fn shown_as(shown: Player, attack: Attack) -> Player {
+  turn = F64(turn_of(attack))
+  Player { ..shown, x: shown.x * turn, y: shown.y * turn, vx: shown.vx * turn, vy: shown.vy * turn }
+}
 
 fn painted(
   players: [Player],
@@ -18,9 +28,8 @@ fn painted(
   ball: Ball? = none,
   verdict: Verdict? = none,
 ) -> Canvas {
-  model = Model { reaction_time: 0.7, top_speed: 5.0, sharpness: 4.0 }
   paint(
-    model.surface(players, meter_grid),
+    usual_model.surface(players, meter_grid),
     players,
     attack,
     Style { ..red_and_blue, size },
@@ -66,9 +75,10 @@ test "the same play at the other end of the pitch gives the same picture" {
     Player { team: :home, x: 10.0, y: 20.0, vx: 6.0, vy: -8.0 },
     standing(:away, 30.0, -5.0),
   ]
-  turned = players.map(p => Player { team: p.team, x: -p.x, y: -p.y, vx: -p.vx, vy: -p.vy })
+  home_to_left = Attack { team: :home, home_direction: :left }
+  turned = players.map(player => shown_as(player, home_to_left))
   first = painted(players, home_to_right, 300).to_ppm()
-  second = painted(turned, Attack { team: :home, home_direction: :left }, 300).to_ppm()
+  second = painted(turned, home_to_left, 300).to_ppm()
 
   // Interpolating from the other side can round a color the other way.
   expect first.size == second.size
@@ -81,8 +91,7 @@ test "any player and ball can be drawn on any pitch" (
   ball: Ball?,
   attack: Attack,
 ) {
-  model = Model { reaction_time: 0.7, top_speed: 5.0, sharpness: 4.0 }
-  surface = model.surface([player], Grid { pitch, columns: 3, rows: 1 })
+  surface = usual_model.surface([player], Grid { pitch, columns: 3, rows: 1 })
   verdict = Verdict { line_x: pitch.length / 2.0, onside: [], offside: [player] }
   canvas = paint(surface, [player], attack, Style { ..red_and_blue, size: 100 }, ball, verdict)
   expect max(canvas.width, canvas.height) == 100
@@ -93,7 +102,7 @@ test "the colors are the same way up as the players" {
   canvas = painted([standing(:home, 20.0, 15.0), standing(:away, 20.0, -15.0)], attack)
 
   // Home's player is at the top right, unless the picture is turned.
-  turn = if (attack.team == :home) == (attack.home_direction == :right) { 1 } else { -1 }
+  turn = turn_of(attack)
   column = 500 + 200 * turn
   for (row, color) in [(350 - 150 * turn, red), (350 + 150 * turn, blue)] {
     expect canvas.pixel(column, row) == color
@@ -115,11 +124,9 @@ test "the arrow above the pitch points right, whoever attacks and whichever way"
 
 test "a player's arrow has its head at the far end, and turns with the picture" {
   attack = Attack { team: each(Team.all), home_direction: each(:left, :right) }
-  turn = if (attack.team == :home) == (attack.home_direction == :right) { 1 } else { -1 }
 
   // In the picture, they run from column 1200 to 1360 along row 300, at twice the usual size.
-  ahead = F64(turn)
-  runner = Player { team: :home, x: 10.0 * ahead, y: 20.0 * ahead, vx: 8.0 * ahead, vy: 0.0 }
+  runner = shown_as(Player { team: :home, x: 10.0, y: 20.0, vx: 8.0, vy: 0.0 }, attack)
   canvas = painted([runner], attack, 2000)
   expect canvas.pixel(1182, 300) == to_pixel(ink)  // The player's dark ring.
   expect canvas.pixel(1360, 300) == to_pixel(white) and canvas.pixel(1366, 300) == red
@@ -144,7 +151,7 @@ test "every pixel's blend matches a plain model" (
   away: (Near, Near),
   columns: Few,
   rows: Few,
-  is_turned: Bool,
+  attack: Attack,
 ) {
   // With so little sharpness, neighboring cells differ and none is certain.
   players = [standing(:home, F64(home.0), F64(home.1)), standing(:away, F64(away.0), F64(away.1))]
@@ -152,9 +159,9 @@ test "every pixel's blend matches a plain model" (
   surface = model.surface(players, Grid { ..meter_grid, columns, rows })
 
   // At this size a meter is one pixel, and the center spot is at (50, 35).
-  view = View.new(meter_grid.pitch, 100, if is_turned { :left } else { :right })
+  view = View.new(meter_grid.pitch, 100, attack.direction())
   canvas = blend_colors(surface, view, Style { ..red_and_blue, size: 100 })
-  turn = if is_turned { -1.0 } else { 1.0 }
+  turn = F64(turn_of(attack))
   for row in 0..70 {
     for column in 0..100 {
       (x, y) = ((F64(column) - 49.5) * turn, (34.5 - F64(row)) * turn)
@@ -191,11 +198,10 @@ fn plain_chance(surface: Surface, x: F64, y: F64) -> F64 {
 
 test "the ball is a small white disc with a black rim, on top of a player, and turns with them" {
   attack = Attack { team: each(Team.all), home_direction: each(:left, :right) }
-  ahead = if (attack.team == :home) == (attack.home_direction == :right) { 1.0 } else { -1.0 }
 
   // In the picture, both are at (1200, 300), at twice the usual size.
-  players = [standing(:home, 10.0 * ahead, 20.0 * ahead)]
-  canvas = painted(players, attack, 2000, Ball { x: 10.0 * ahead, y: 20.0 * ahead })
+  player = shown_as(standing(:home, 10.0, 20.0), attack)
+  canvas = painted([player], attack, 2000, Ball { x: player.x, y: player.y })
   expect canvas.pixel(1200, 300) == [255, 255, 255] and canvas.pixel(1200, 294) == [255, 255, 255]
   expect canvas.pixel(1209, 300) == [0, 0, 0] and canvas.pixel(1200, 290) == [0, 0, 0]
 
@@ -212,9 +218,9 @@ test "a ball that's off the pitch is drawn, if it's inside the picture" {
 
 test "the offside line is dashed from touchline to touchline, even on a marking, and turns" {
   attack = Attack { team: each(Team.all), home_direction: each(:left, :right) }
-  ahead = if (attack.team == :home) == (attack.home_direction == :right) { 1.0 } else { -1.0 }
   (depth, column) = each((0.0, 500), (20.0, 700), (45.0, 950))
-  canvas = painted([], attack, verdict: Verdict { line_x: depth * ahead, onside: [], offside: [] })
+  line_x = depth * F64(turn_of(attack))
+  canvas = painted([], attack, verdict: Verdict { line_x, onside: [], offside: [] })
 
   // The touchlines are along rows 50 and 650.
   rows = List
@@ -226,13 +232,12 @@ test "the offside line is dashed from touchline to touchline, even on a marking,
 
 test "an offside player keeps their disc and arrow under a black cross, and is over the line" {
   attack = Attack { team: :home, home_direction: each(:left, :right) }
-  ahead = if attack.home_direction == :right { 1.0 } else { -1.0 }
 
   // In the picture, at twice the usual size, they run from (1200, 700) to (1360, 700). The line
   // goes through the middle of both players, and has a dash at each.
-  runner = Player { team: :home, x: 10.0 * ahead, y: 0.0, vx: 8.0 * ahead, vy: 0.0 }
-  defender = standing(:away, 10.0 * ahead, 6.5 * ahead)
-  verdict = Verdict { line_x: 10.0 * ahead, onside: [defender], offside: [runner] }
+  runner = shown_as(Player { team: :home, x: 10.0, y: 0.0, vx: 8.0, vy: 0.0 }, attack)
+  defender = shown_as(standing(:away, 10.0, 6.5), attack)
+  verdict = Verdict { line_x: runner.x, onside: [defender], offside: [runner] }
   canvas = painted([runner, defender], attack, 2000, verdict: verdict)
   for (right, down) in [(0, 0), (18, 18), (18, -18), (-18, 18), (-18, -18)] {
     expect canvas.pixel(1200 + right, 700 + down) == [0, 0, 0]

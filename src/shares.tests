@@ -1,14 +1,10 @@
 import ./control { Model }
 import ./pitch { Grid, Pitch }
-import ./players { Player }
+import ./samples { standing }
 
 // Home's chances along this strip are 0.982014, 0.880797, 0.5, 0.119203 and 0.017986.
 fn strip() -> Surface {
-  players = [
-    Player { team: :home, x: -40.0, y: 0.0, vx: 0.0, vy: 0.0 },
-    Player { team: :away, x: 40.0, y: 0.0, vx: 0.0, vy: 0.0 },
-  ]
-
+  players = [standing(:home, -40.0, 0.0), standing(:away, 40.0, 0.0)]
   grid = Grid { pitch: Pitch { length: 50.0, width: 10.0 }, columns: 5, rows: 1 }
   Model { reaction_time: 0.0, top_speed: 10.0, sharpness: 1.0 }.surface(players, grid)
 }

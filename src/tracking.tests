@@ -1,15 +1,15 @@
-fn player_at(team: Team, x: F64) -> Player { Player { team, x, y: 0.0, vx: 0.0, vy: 0.0 } }
+import ./samples { standing }
 
 test "players gather into frames, which come out in order" {
   var tracking = Tracking.new()
-  tracking.add_player(10, player_at(:home, 1.0))
-  tracking.add_player(9, player_at(:home, 2.0))
-  tracking.add_player(10, player_at(:away, 3.0))
+  tracking.add_player(10, standing(:home, 1.0, 0.0))
+  tracking.add_player(9, standing(:home, 2.0, 0.0))
+  tracking.add_player(10, standing(:away, 3.0, 0.0))
 
   frames = tracking.into_frames()
   expect frames.map(frame => frame.number) == [9, 10]
-  expect frames[0].players == [player_at(:home, 2.0)]
-  expect frames[1].players == [player_at(:home, 1.0), player_at(:away, 3.0)]
+  expect frames[0].players == [standing(:home, 2.0, 0.0)]
+  expect frames[1].players == [standing(:home, 1.0, 0.0), standing(:away, 3.0, 0.0)]
 }
 
 test "an id can't appear twice in a frame, but can in another" {
