@@ -8,6 +8,7 @@ import ./control { Model }
 import ./picture { Style }
 import ./pitch { Grid, Pitch }
 import ./players { Player, Team }
+import ./samples { standing, usual_model }
 
 // The players face each other in frame 1. In frame 2, home has run on and away has dropped back.
 const duel = """
@@ -20,6 +21,9 @@ const duel = """
 
 // Five cells in a row, whose centers are at -40, -20, 0, 20 and 40. The pictures are 100 by 72.
 const strip = "duel.csv out --length 100 --columns 5 --rows 1 --size 100"
+
+// How a picture is painted with --size 100 and the default colors.
+const small_style = Style { size: 100, home_color: srgb(0xf08028), away_color: srgb(0x1858c0) }
 
 fn with_tool(scene: fn()) {
   scenarios.run(main, autostart: false, files: [("duel.csv", duel)], scene)
@@ -39,26 +43,64 @@ fn warning(count: Int, first: Int) -> Text {
     + " {if count == 1 { "frame" } else { "frames" }}, starting with frame {first}\n"
 }
 
+const table_header = "  frame     home     away  contested  home_cells  away_cells  contested_cells"
+
+// What a run gives if it succeeds, and prints these rows below the header.
+fn table_of(rows: [Str], stderr: Str = "") -> CommandResult {
+  CommandResult { stdout: "{table_header}\n{rows.join("\n")}\n", stderr }
+}
+
+fn picture_path(frame: Int, folder: Str = "out") -> Text {
+  "{folder}/frame-{frame.zero_pad(6)}.ppm"
+}
+
+fn has_picture(frame: Int) -> Bool { read_file_bytes(picture_path(frame)) is not none }
+
+fn picture_of(frame: Int, folder: Str = "out") -> List<u8> {
+  read_file_bytes(picture_path(frame, folder)) else panic("frame {frame} has no picture")
+}
+
+type Pixels { width: Int, bytes: List<u8> }
+
+// The pixels of a frame's picture, which has to be a whole PPM file of this size.
+fn pixels_of(frame: Int, width: Int, height: Int) -> Pixels {
+  file = picture_of(frame)
+  bytes = file.strip_prefix("P6\n{width} {height}\n255\n") else panic("the header is wrong")
+  expect bytes.size == 3 * width * height
+  Pixels { width, bytes }
+}
+
+fn Pixels.rgb_at(self, column: Int, row: Int) -> [u8] {
+  start = 3 * (@width * row + column)
+  @bytes[start..start + 3]
+}
+
+// A pixel's color as hex.
+fn Pixels.color_at(self, column: Int, row: Int) -> Text { codec.hex(@rgb_at(column, row)) }
+
+// Whether a pixel has more red than blue.
+fn Pixels.is_orange(self, column: Int, row: Int) -> Bool {
+  rgb = @rgb_at(column, row)
+  rgb[0] > rgb[2]
+}
+
 test "it prints the shares of each frame, and of all of them" with scenarios {
   with_tool(() => {
-    expect run_command(strip) == CommandResult {
-      stdout: "  frame     home     away  contested  home_cells  away_cells  contested_cells\n"
-        + "      1    40.0%    40.0%      20.0%           2           2                1\n"
-        + "      2    80.0%    20.0%       0.0%           4           1                0\n"
-        + "    all    60.0%    30.0%      10.0%           6           3                1\n",
-      stderr: warning(2, first: 1),
-    }
+    expect run_command(strip) == table_of(
+      [
+        "      1    40.0%    40.0%      20.0%           2           2                1",
+        "      2    80.0%    20.0%       0.0%           4           1                0",
+        "    all    60.0%    30.0%      10.0%           6           3                1",
+      ],
+      warning(2, first: 1),
+    )
   })
 }
 
-// The colors near the left and right ends of a picture of the strip, as hex.
-fn end_colors(path: Str) -> (Text, Text) {
-  file = read_file_bytes(path) else panic("there's no {path}")
-  pixels = file.strip_prefix("P6\n100 72\n255\n") else panic("{path} has the wrong header")
-  expect pixels.size == 100 * 72 * 3
-
-  line = pixels[12 * 300..]
-  (codec.hex(line[10 * 3..11 * 3]), codec.hex(line[90 * 3..91 * 3]))
+// The colors near the left and right ends of a picture of the strip.
+fn end_colors(frame: Int) -> (Text, Text) {
+  pixels = pixels_of(frame, 100, 72)
+  (pixels.color_at(10, 12), pixels.color_at(90, 12))
 }
 
 test "it writes a picture of each frame, turned and colored as it's told" with scenarios {
@@ -71,8 +113,8 @@ test "it writes a picture of each frame, turned and colored as it's told" with s
 
   with_tool(() => {
     expect overall_cells("{strip} {flags}") == "6 3 1"
-    expect end_colors("out/frame-000001.ppm") == (left, right)
-    expect end_colors("out/frame-000002.ppm") == (left, right)
+    expect end_colors(1) == (left, right)
+    expect end_colors(2) == (left, right)
   })
 }
 
@@ -91,15 +133,15 @@ test "pictures follow a turnover and a change of ends" with scenarios {
   with_tool(() => {
     write_file("duel.csv", halves)
     expect overall_cells("{strip} --home-color #ff0000 --away-color #0000ff") == "6 6 3"
-    expect end_colors("out/frame-000001.ppm") == ("ff0000", "0000ff")
-    expect end_colors("out/frame-000002.ppm") == ("0000ff", "ff0000")
-    expect end_colors("out/frame-000003.ppm") == ("ff0000", "0000ff")
+    expect end_colors(1) == ("ff0000", "0000ff")
+    expect end_colors(2) == ("0000ff", "ff0000")
+    expect end_colors(3) == ("ff0000", "0000ff")
   })
 }
 
 test "a picture that can't be written ends the run" with scenarios {
   with_tool(() => {
-    write_file("out/frame-000002.ppm/in-the-way", "")
+    write_file("{picture_path(2)}/in-the-way", "")
     result = run_command(strip)
     expect result.exit_code == 2 and result.stderr.contains("frame-000002.ppm")
     expect not result.stdout.contains("all") and not result.stderr.contains("warning")
@@ -132,7 +174,7 @@ test "a repeated id and a missing team are rejected with their lines" with scena
         + "pitch-control: line 7: player '7' has no team\n",
     }
 
-    expect read_file_bytes("out/frame-000001.ppm") is none
+    expect not has_picture(1)
   })
 }
 
@@ -206,20 +248,12 @@ test "a setting at either end of its range is accepted" with scenarios {
 
 test "a picture replaces the file of its name, and other files stay" with scenarios {
   with_tool(() => {
-    write_file("out/frame-000001.ppm", "stale")
-    write_file("out/frame-000003.ppm", "earlier")
+    write_file(picture_path(1), "stale")
+    write_file(picture_path(3), "earlier")
     expect overall_cells(strip) == "6 3 1"
-    expect end_colors("out/frame-000001.ppm") == ("f08028", "1858c0")
-    expect read_file_bytes("out/frame-000003.ppm") == "earlier".bytes
+    expect end_colors(1) == ("f08028", "1858c0")
+    expect picture_of(3) == "earlier".bytes
   })
-}
-
-// A pixel's color as hex, in a picture of 1000 by 500.
-fn color_at(path: Str, column: Int, row: Int) -> Text {
-  file = read_file_bytes(path) else panic("there's no {path}")
-  pixels = file.strip_prefix("P6\n1000 500\n255\n") else panic("{path} has the wrong header")
-  start = 3 * (1000 * row + column)
-  codec.hex(pixels[start..start + 3])
 }
 
 test "a picture shows its own frame's players and their arrows" with scenarios {
@@ -228,13 +262,13 @@ test "a picture shows its own frame's players and their arrows" with scenarios {
     expect run_command("duel.csv out --length 90 --width 40 --size 1000").exit_code == 0
 
     // Each player's white ring is 7 pixels from their center.
-    first = "out/frame-000001.ppm"
-    expect [300, 307, 700, 707].map(column => color_at(first, column, 250))
+    first = pixels_of(1, 1000, 500)
+    expect [300, 307, 700, 707].map(column => first.color_at(column, 250))
       == ["f08028", "ffffff", "1858c0", "ffffff"]
 
     // Home's player has left 300 for 600, and has an arrow from there to 650.
-    second = "out/frame-000002.ppm"
-    expect [307, 640, 660, 907].map(column => color_at(second, column, 250))
+    second = pixels_of(2, 1000, 500)
+    expect [307, 640, 660, 907].map(column => second.color_at(column, 250))
       == ["f08028", "ffffff", "f08028", "ffffff"]
   })
 }
@@ -249,13 +283,12 @@ test "the README's example prints its table, with the defaults that it gives" wi
   )
 
   with_tool(() => {
-    expect run_command("- out --size 100 {flags}", input: counterattack) == CommandResult {
-      stdout: "  frame     home     away  contested  home_cells  away_cells  contested_cells\n"
-        + "      0    56.4%    36.5%       7.1%        4024        2608              508\n"
-        + "     25    62.2%    29.0%       8.8%        4440        2070              630\n"
-        + "     50    64.6%    28.3%       7.1%        4612        2020              508\n"
-        + "    all    61.0%    31.3%       7.7%       13076        6698             1646\n",
-    }
+    expect run_command("- out --size 100 {flags}", input: counterattack) == table_of([
+      "      0    56.4%    36.5%       7.1%        4024        2608              508",
+      "     25    62.2%    29.0%       8.8%        4440        2070              630",
+      "     50    64.6%    28.3%       7.1%        4612        2020              508",
+      "    all    61.0%    31.3%       7.7%       13076        6698             1646",
+    ])
   })
 }
 
@@ -295,19 +328,17 @@ test "the command gives what its parts give, whatever the options" (
 
   with_tool(() => {
     result = run_command(arguments, input: input)
-    var expected: List<Text> = [report.header(shows_offside: false)]
-    var home = 0, away = 0, points = 0
+    var expected = List<Text>(), home = 0, away = 0, points = 0
     for number in 1..=4 {
       players = rows.filter(row => row.frame == number).map(row => row.player())
-      saved = read_file_bytes("out/frame-00000{number}.ppm")
       if players.is_empty() {
-        expect saved is none
+        expect not has_picture(number)
         continue
       }
 
       surface = model.surface(players, grid)
       canvas = picture.paint(surface, players, Attack { team, home_direction }, style)
-      expect saved == canvas.to_ppm()
+      expect picture_of(number) == canvas.to_ppm()
 
       home_cells = surface.chances.count(cell => cell.home > 0.8)
       away_cells = surface.chances.count(cell => cell.away > 0.8)
@@ -319,10 +350,7 @@ test "the command gives what its parts give, whatever the options" (
 
     // There are too few rows for two whole teams.
     numbers = [1, 2, 3, 4].filter(number => rows.any(row => row.frame == number))
-    expect result == CommandResult {
-      stdout: expected.join("\n") + "\n",
-      stderr: warning(numbers.size, numbers[0]),
-    }
+    expect result == table_of(expected.map(row => row[..]), warning(numbers.size, numbers[0]))
   })
 }
 
@@ -337,13 +365,21 @@ fn plain_row(label: Str, home: Size, away: Size, points: Size) -> Text {
 
 const header: Text = "frame,id,team,x,y,vx,vy\n"
 
-// The README's example, with each position multiplied by `scale` and then moved.
-fn remeasured(scale: F64, right: F64, up: F64) -> Text {
+// A pair of the example's columns, one for each axis.
+table Pair | x_column: Int {
+  position | 3
+  velocity | 5
+}
+
+// The README's example, with a pair of columns multiplied by `scale` and then moved.
+fn remeasured(pair: Pair, scale: F64, right: F64 = 0.0, up: F64 = 0.0) -> Text {
   var text = header
   for line in counterattack.utf8_lossy().lines()[1..] {
     var cells = line.split(',').map(cell => "{cell}")
-    cells[3] = "{(cells[3].to_float() else panic("x is a number")) * scale + right}"
-    cells[4] = "{(cells[4].to_float() else panic("y is a number")) * scale + up}"
+    for (at, shift) in [(pair.x_column, right), (pair.x_column + 1, up)] {
+      cells[at] = "{(cells[at].to_float() else panic("it's a number")) * scale + shift}"
+    }
+
     text.add(cells.join(",") + "\n")
   }
 
@@ -352,8 +388,8 @@ fn remeasured(scale: F64, right: F64, up: F64) -> Text {
 
 test "data that's measured from a corner, or in centimeters, is refused" with scenarios {
   input = each(
-    remeasured(1.0, 52.5, 34.0),
-    remeasured(100.0, 0.0, 0.0),
+    remeasured(:position, 1.0, 52.5, 34.0),
+    remeasured(:position, 100.0),
     "{header}0,9,home,68.5,36,6,-2\n0,21,away,99.5,34,-0.5,0\n",
   )
 
@@ -361,7 +397,7 @@ test "data that's measured from a corner, or in centimeters, is refused" with sc
     result = run_command("- out --size 100", input: input)
     expect result.exit_code == 1 and result.stdout == ""
     expect result.stderr.contains("off the pitch")
-    expect read_file_bytes("out/frame-000000.ppm") is none
+    expect not has_picture(0)
   })
 }
 
@@ -422,8 +458,9 @@ fn Stand.distance(self, half_side: HalfSide, run_off: Margin) -> Int {
   }
 }
 
-fn meters(centimeters: Int, is_negative: Bool = false) -> Text {
-  "{if is_negative { "-" } else { "" }}{centimeters / 100}.{(centimeters % 100).zero_pad(2)}"
+// Writes a number of hundredths with two decimals, such as 150 centimeters as 1.50 meters.
+fn hundredths(count: Int, is_negative: Bool = false) -> Text {
+  "{if is_negative { "-" } else { "" }}{count / 100}.{(count % 100).zero_pad(2)}"
 }
 
 test "just the players beyond the run-off are rejected, on any pitch" (
@@ -432,12 +469,12 @@ test "just the players beyond the run-off are rejected, on any pitch" (
   run_off: Margin,
   places: Places,
 ) with scenarios {
-  arguments = "- out --size 100 --columns 1 --rows 1 --run-off {meters(run_off)}"
-    + " --length {meters(2 * half_length)} --width {meters(2 * half_width)}"
+  arguments = "- out --size 100 --columns 1 --rows 1 --run-off {hundredths(run_off)}"
+    + " --length {hundredths(2 * half_length)} --width {hundredths(2 * half_width)}"
   var input = header, expected = List<Text>()
   for id, place in places {
-    x = meters(place.x.distance(half_length, run_off), place.is_left)
-    y = meters(place.y.distance(half_width, run_off), place.is_below)
+    x = hundredths(place.x.distance(half_length, run_off), place.is_left)
+    y = hundredths(place.y.distance(half_width, run_off), place.is_below)
     input.add("0,{id},home,{x},{y},{place.pace},{place.pace}\n")
     if [place.x, place.y].any(stand => stand is :just_beyond | :far_beyond) {
       expected.push("pitch-control: line {id + 2}: player '{id}' is off the pitch")
@@ -454,12 +491,8 @@ test "just the players beyond the run-off are rejected, on any pitch" (
 
     expect result.exit_code == if expected.is_empty() { 0 } else { 1 }
     expect (result.stdout != "") == expected.is_empty()
-    expect (read_file_bytes("out/frame-000000.ppm") is not none) == expected.is_empty()
+    expect has_picture(0) == expected.is_empty()
   })
-}
-
-fn picture_of(frame: Int) -> List<u8> {
-  read_file_bytes("out/frame-{frame.zero_pad(6)}.ppm") else panic("frame {frame} has no picture")
 }
 
 test "a frame that doesn't give the attack keeps that of the frame before" with scenarios {
@@ -489,18 +522,11 @@ test "a frame that doesn't give the attack keeps that of the frame before" with 
       expect picture_of(frame + 1) == picture_of(frame)
 
       // The first is on the arrow above the pitch, and the second is in the right half.
-      expect is_orange(frame, 108, 5) == is_home_attacking
-      expect is_orange(frame, 151, 85) == is_home_on_right
+      pixels = pixels_of(frame, 200, 137)
+      expect pixels.is_orange(108, 5) == is_home_attacking
+      expect pixels.is_orange(151, 85) == is_home_on_right
     }
   })
-}
-
-// Whether a pixel has more red than blue, in a picture of 200 by 137.
-fn is_orange(frame: Int, column: Int, row: Int) -> Bool {
-  file = picture_of(frame)
-  pixels = file.strip_prefix("P6\n200 137\n255\n") else panic("the header is wrong")
-  start = 3 * (200 * row + column)
-  pixels[start] > pixels[start + 2]
 }
 
 // What a frame's one row says of the attack. The rows are written in the order of their `rank`.
@@ -518,10 +544,9 @@ test "each picture has the attack that was last given at or before it, in any or
     input.add("{5 * at},9,home,-30,10,0,0,{team},{way}\n")
   }
 
-  players = [Player { team: :home, x: -30.0, y: 10.0, vx: 0.0, vy: 0.0 }]
+  players = [standing(:home, -30.0, 10.0)]
   grid = Grid { pitch: Pitch { length: 105.0, width: 68.0 }, columns: 1, rows: 1 }
-  surface = Model { reaction_time: 0.7, top_speed: 5.0, sharpness: 4.0 }.surface(players, grid)
-  style = Style { size: 100, home_color: srgb(0xf08028), away_color: srgb(0x1858c0) }
+  surface = usual_model.surface(players, grid)
   flags = "--attacking {given.team.name} --home-direction {given.home_direction.name}"
 
   with_tool(() => {
@@ -533,7 +558,7 @@ test "each picture has the attack that was last given at or before it, in any or
           else given.home_direction,
       }
 
-      expect picture_of(5 * at) == picture.paint(surface, players, attack, style).to_ppm()
+      expect picture_of(5 * at) == picture.paint(surface, players, attack, small_style).to_ppm()
     }
   })
 }
@@ -572,7 +597,7 @@ test "only the first line that isn't UTF-8 is named, whatever surrounds it" (
   with_tool(() => {
     expect run_command("- out", input: input + ending)
       == not_utf8_on(2 + above.sum(piece => piece.lines))
-    expect read_file_bytes("out/frame-000000.ppm") is none
+    expect not has_picture(0)
   })
 }
 
@@ -587,15 +612,16 @@ test "the ball changes no share, and a frame with only a ball is all contested" 
     + "{breakaway(2)}2,ball,ball,,,NaN,NaN\n3,,ball,0,0,,\n"
 
   with_tool(() => {
-    expect run_command("- out --size 200", input: input) == CommandResult {
-      stdout: "  frame     home     away  contested  home_cells  away_cells  contested_cells\n"
-        + "      0    76.0%    21.4%       2.6%        5425        1528              187\n"
-        + "      1    76.0%    21.4%       2.6%        5425        1528              187\n"
-        + "      2    76.0%    21.4%       2.6%        5425        1528              187\n"
-        + "      3     0.0%     0.0%     100.0%           0           0             7140\n"
-        + "    all    76.0%    21.4%       2.6%       16275        4584              561\n",
-      stderr: warning(4, first: 0),
-    }
+    expect run_command("- out --size 200", input: input) == table_of(
+      [
+        "      0    76.0%    21.4%       2.6%        5425        1528              187",
+        "      1    76.0%    21.4%       2.6%        5425        1528              187",
+        "      2    76.0%    21.4%       2.6%        5425        1528              187",
+        "      3     0.0%     0.0%     100.0%           0           0             7140",
+        "    all    76.0%    21.4%       2.6%       16275        4584              561",
+      ],
+      warning(4, first: 0),
+    )
   })
 }
 
@@ -627,8 +653,8 @@ test "a picture shows its own frame's ball" with scenarios {
     // A meter is 10 pixels, and the center spot is at (500, 250).
     write_file("duel.csv", "{duel}\n1,,ball,-15,10,,\n")
     expect run_command("duel.csv out --length 90 --width 40 --size 1000").exit_code == 0
-    expect color_at("out/frame-000001.ppm", 350, 150) == "ffffff"
-    expect color_at("out/frame-000002.ppm", 350, 150) == "f08028"
+    expect pixels_of(1, 1000, 500).color_at(350, 150) == "ffffff"
+    expect pixels_of(2, 1000, 500).color_at(350, 150) == "f08028"
   })
 }
 
@@ -637,8 +663,7 @@ fn offside_rows(input: Str, stderr: Str, flags: Str = "") -> List<Text> {
   result = run_command("- out --offside --size 200 {flags}", input: input)
   expect result.exit_code == 0 and result.stderr == stderr
   lines = result.stdout.lines().map(line => "{line}")
-  expect lines[0]
-    == "  frame     home     away  contested  home_cells  away_cells  contested_cells  offside"
+  expect lines[0] == "{table_header}  offside"
   copy lines[1..]
 }
 
@@ -795,19 +820,17 @@ test "an offside player's row is still checked, and may still give the attack" w
   })
 }
 
-type Players = List<Row> where 4 <= it.size <= 10
+type SeveralRows = List<Row> where 4 <= it.size <= 10
 
 // The offside module's tests say who's offside. This one says what the command makes of that.
 test "with --offside, the colors and counts are as if the offside players weren't there" (
-  rows: Players,
+  rows: SeveralRows,
   ball_x: Near,
   attack: Attack,
 ) with scenarios {
   arguments = "- out --length 70 --width 80 --columns 7 --rows 5 --size 100"
     + " --attacking {attack.team.name} --home-direction {attack.home_direction.name}"
   grid = Grid { pitch: Pitch { length: 70.0, width: 80.0 }, columns: 7, rows: 5 }
-  model = Model { reaction_time: 0.7, top_speed: 5.0, sharpness: 4.0 }
-  style = Style { size: 100, home_color: srgb(0xf08028), away_color: srgb(0x1858c0) }
 
   players = rows.map(row => row.player())
   ball = Ball { x: F64(ball_x), y: 3.0 }
@@ -820,13 +843,21 @@ test "with --offside, the colors and counts are as if the offside players weren'
     input = one_frame(players) + "0,,ball,{ball_x},3,,\n"
     expect overall_cells("{arguments} --offside", input) == "{without} {left_out}"
     expect picture_of(0)
-      == picture.paint(model.surface(onside, grid), players, attack, style, ball, verdict).to_ppm()
+      == picture.paint(
+        usual_model.surface(onside, grid),
+        players,
+        attack,
+        small_style,
+        ball,
+        verdict,
+      ).to_ppm()
 
     // Without the flag, the ball is only drawn.
     everyone = overall_cells(arguments, one_frame(players))
     expect overall_cells(arguments, input) == everyone
     expect picture_of(0)
-      == picture.paint(model.surface(players, grid), players, attack, style, ball).to_ppm()
+      == picture.paint(usual_model.surface(players, grid), players, attack, small_style, ball)
+        .to_ppm()
   })
 }
 
@@ -868,22 +899,9 @@ fn run_frames(list: Str, input: Str = sparse) -> CommandResult {
   run_command("- out --frames '{list}' --columns 21 --rows 14 --size 200", input: input)
 }
 
-fn table_of(rows: [Str], stderr: Str = "") -> CommandResult {
-  CommandResult {
-    stdout: "  frame     home     away  contested  home_cells  away_cells  contested_cells\n"
-      + rows.join("\n")
-      + "\n",
-    stderr,
-  }
-}
-
-fn has_picture(frame: Int) -> Bool {
-  read_file_bytes("out/frame-{frame.zero_pad(6)}.ppm") is not none
-}
-
 test "--frames gives a row and a picture for just the chosen frames, in order" with scenarios {
   with_tool(() => {
-    write_file("out/frame-000100.ppm", "earlier")
+    write_file(picture_path(100), "earlier")
     expect run_frames("000025") == table_of(
       [
         "     25    55.8%    43.2%       1.0%         164         127                3",
@@ -1073,7 +1091,7 @@ test "a chosen frame has the row and picture of a whole run, and no other frame 
     for at, frame in numbers {
       if picks.any(pick => pick.has(frame)) {
         expected.push(whole[at + 1])
-        expect read_file_bytes("whole/frame-00000{frame}.ppm") == picture_of(frame)
+        expect picture_of(frame, "whole") == picture_of(frame)
       } else {
         expect not has_picture(frame)
       }
@@ -1143,14 +1161,15 @@ test "a file that has lost its last lines gets its table, and a warning" with sc
   text = counterattack.utf8_lossy()
   lines = text.lines()
   with_tool(() => {
-    expect run_command(coarse, input: lines[..lines.size - 6].join("\n")) == CommandResult {
-      stdout: "  frame     home     away  contested  home_cells  away_cells  contested_cells\n"
-        + "      0    55.8%    36.1%       8.1%         164         106               24\n"
-        + "     25    61.6%    28.9%       9.5%         181          85               28\n"
-        + "     50    83.3%    13.9%       2.8%         245          41                8\n"
-        + "    all    66.9%    26.3%       6.8%         590         232               60\n",
-      stderr: warning(1, first: 50),
-    }
+    expect run_command(coarse, input: lines[..lines.size - 6].join("\n")) == table_of(
+      [
+        "      0    55.8%    36.1%       8.1%         164         106               24",
+        "     25    61.6%    28.9%       9.5%         181          85               28",
+        "     50    83.3%    13.9%       2.8%         245          41                8",
+        "    all    66.9%    26.3%       6.8%         590         232               60",
+      ],
+      warning(1, first: 50),
+    )
   })
 }
 
@@ -1214,18 +1233,8 @@ fn too_fast(line: Int, id: Str, velocity: Str) -> Text {
 }
 
 test "velocities in centimeters a second are refused" with scenarios {
-  var input = header
-  for line in counterattack.utf8_lossy().lines()[1..] {
-    var cells = line.split(',').map(cell => "{cell}")
-    for at in 5..7 {
-      cells[at] = "{(cells[at].to_float() else panic("it's a number")) * 100.0}"
-    }
-
-    input.add(cells.join(",") + "\n")
-  }
-
   with_tool(() => {
-    result = run_command(coarse, input: input)
+    result = run_command(coarse, input: remeasured(:velocity, 100.0))
     expect result.exit_code == 1 and result.stdout == "" and not has_picture(0)
     expect result.stderr.starts_with(too_fast(2, "1", "100, 0"))
     expect result.stderr.lines().size == 66
@@ -1270,7 +1279,7 @@ test "just the players above the speed limit are rejected, whichever way they ru
   for id, runner in runners {
     scale = limit / runner.bearing.length + runner.excess
     (along, across) = (runner.bearing.along * scale, runner.bearing.across * scale)
-    (vx, vy) = (meters(along.abs(), along < 0), meters(across.abs(), across < 0))
+    (vx, vy) = (hundredths(along.abs(), along < 0), hundredths(across.abs(), across < 0))
     input.add("0,{id},{runner.team.name},0,0,{vx},{vy}\n")
     if scale.abs() * runner.bearing.length > limit {
       expected.add(too_fast(id + 3, "{id}", "{vx}, {vy}"))
@@ -1279,7 +1288,7 @@ test "just the players above the speed limit are rejected, whichever way they ru
 
   with_tool(() => {
     result = run_command(
-      "- out --size 100 --columns 1 --rows 1 --speed-limit {meters(limit)}",
+      "- out --size 100 --columns 1 --rows 1 --speed-limit {hundredths(limit)}",
       input: input,
     )
     if expected.is_empty() {
