@@ -1,87 +1,16 @@
 // These tests run the real main on a simulated machine.
-import codec
 import shading { srgb }
-import server/scenarios { CommandResult, read_file_bytes, run_command, write_file }
+import server/scenarios { CommandResult, run_command, write_file }
 import ./attack { Direction }
 import ./ball { Ball }
-import ./control { Model }
 import ./picture { Style }
-import ./pitch { Grid, Pitch }
+import ./pitch { Grid }
 import ./players { Player, Team }
 import ./samples { standing, usual_model }
-
-// The players face each other in frame 1. In frame 2, home has run on and away has dropped back.
-const duel = """
-  frame,id,team,x,y,vx,vy
-  2,9,home,10,0,5,0
-  2,4,away,40,0,0,0
-  1,9,home,-20,0,0,0
-  1,4,away,20,0,0,0
-  """
-
-// Five cells in a row, whose centers are at -40, -20, 0, 20 and 40. The pictures are 100 by 72.
-const strip = "duel.csv out --length 100 --columns 5 --rows 1 --size 100"
-
-// How a picture is painted with --size 100 and the default colors.
-const small_style = Style { size: 100, home_color: srgb(0xf08028), away_color: srgb(0x1858c0) }
-
-fn with_tool(scene: fn()) {
-  scenarios.run(main, autostart: false, files: [("duel.csv", duel)], scene)
-}
-
-// The cells that home and away control, and the contested ones, over all frames.
-fn overall_cells(arguments: Str, input: Str = "") -> Text {
-  result = run_command(arguments, input: input)
-  expect result.exit_code == 0
-  last = result.stdout.trim().lines().last() else panic("there's always a line")
-  last.words().list()[4..].join(" ")
-}
-
-// What a run prints on standard error if that many chosen frames are short.
-fn warning(count: Int, first: Int) -> Text {
-  "pitch-control: warning: a team has fewer than 11 players in {count}"
-    + " {if count == 1 { "frame" } else { "frames" }}, starting with frame {first}\n"
-}
-
-const table_header = "  frame     home     away  contested  home_cells  away_cells  contested_cells"
-
-// What a run gives if it succeeds, and prints these rows below the header.
-fn table_of(rows: [Str], stderr: Str = "") -> CommandResult {
-  CommandResult { stdout: "{table_header}\n{rows.join("\n")}\n", stderr }
-}
-
-fn picture_path(frame: Int, folder: Str = "out") -> Text {
-  "{folder}/frame-{frame.zero_pad(6)}.ppm"
-}
-
-fn has_picture(frame: Int) -> Bool { read_file_bytes(picture_path(frame)) is not none }
-
-fn picture_of(frame: Int, folder: Str = "out") -> List<u8> {
-  read_file_bytes(picture_path(frame, folder)) else panic("frame {frame} has no picture")
-}
-
-type Pixels { width: Int, bytes: List<u8> }
-
-// The pixels of a frame's picture, which has to be a whole PPM file of this size.
-fn pixels_of(frame: Int, width: Int, height: Int) -> Pixels {
-  file = picture_of(frame)
-  bytes = file.strip_prefix("P6\n{width} {height}\n255\n") else panic("the header is wrong")
-  expect bytes.size == 3 * width * height
-  Pixels { width, bytes }
-}
-
-fn Pixels.rgb_at(self, column: Int, row: Int) -> [u8] {
-  start = 3 * (@width * row + column)
-  @bytes[start..start + 3]
-}
-
-// A pixel's color as hex.
-fn Pixels.color_at(self, column: Int, row: Int) -> Text { codec.hex(@rgb_at(column, row)) }
-
-// Whether a pixel has more red than blue.
-fn Pixels.is_orange(self, column: Int, row: Int) -> Bool {
-  rgb = @rgb_at(column, row)
-  rgb[0] > rgb[2]
+import ./command/helpers {
+  Few, Near, Pace, Row, Said, breakaway, coarse, count_in, counterattack, duel, end_colors,
+  has_picture, header, hundredths, offside_rows, overall_cells, picture_of, picture_path, pixels_of,
+  remeasured, run_frames, small_style, sparse, strip, table_of, warning, with_tool,
 }
 
 test "it prints the shares of each frame, and of all of them" with scenarios {
@@ -95,12 +24,6 @@ test "it prints the shares of each frame, and of all of them" with scenarios {
       warning(2, first: 1),
     )
   })
-}
-
-// The colors near the left and right ends of a picture of the strip.
-fn end_colors(frame: Int) -> (Text, Text) {
-  pixels = pixels_of(frame, 100, 72)
-  (pixels.color_at(10, 12), pixels.color_at(90, 12))
 }
 
 test "it writes a picture of each frame, turned and colored as it's told" with scenarios {
@@ -273,8 +196,6 @@ test "a picture shows its own frame's players and their arrows" with scenarios {
   })
 }
 
-const counterattack: [u8] = embed "../examples/counterattack.csv"
-
 test "the README's example prints its table, with the defaults that it gives" with scenarios {
   flags = each(
     "",
@@ -292,15 +213,7 @@ test "the README's example prints its table, with the defaults that it gives" wi
   })
 }
 
-type Few = Int where 1 <= it <= 4
-type Near = Int where -40 <= it <= 40
-type Pace = Int where -9 <= it <= 9
-data Row { frame: Few, team: Team, x: Near, y: Near, vx: Pace, vy: Pace }
 type Rows = List<Row> where 1 <= it.size <= 12
-
-fn Row.player(self) -> Player {
-  Player { team: @team, x: F64(@x), y: F64(@y), vx: F64(@vx), vy: F64(@vy) }
-}
 
 // The other modules' tests say what's right for a frame. This one says that each option and each
 // row reaches them, and that each result reaches the table and the folder.
@@ -361,29 +274,6 @@ fn plain_row(label: Str, home: Size, away: Size, points: Size) -> Text {
     none,
     shows_offside: false,
   )
-}
-
-const header: Text = "frame,id,team,x,y,vx,vy\n"
-
-// A pair of the example's columns, one for each axis.
-table Pair | x_column: Int {
-  position | 3
-  velocity | 5
-}
-
-// The README's example, with a pair of columns multiplied by `scale` and then moved.
-fn remeasured(pair: Pair, scale: F64, right: F64 = 0.0, up: F64 = 0.0) -> Text {
-  var text = header
-  for line in counterattack.utf8_lossy().lines()[1..] {
-    var cells = line.split(',').map(cell => "{cell}")
-    for (at, shift) in [(pair.x_column, right), (pair.x_column + 1, up)] {
-      cells[at] = "{(cells[at].to_float() else panic("it's a number")) * scale + shift}"
-    }
-
-    text.add(cells.join(",") + "\n")
-  }
-
-  text
 }
 
 test "data that's measured from a corner, or in centimeters, is refused" with scenarios {
@@ -458,11 +348,6 @@ fn Stand.distance(self, half_side: HalfSide, run_off: Margin) -> Int {
   }
 }
 
-// Writes a number of hundredths with two decimals, such as 150 centimeters as 1.50 meters.
-fn hundredths(count: Int, is_negative: Bool = false) -> Text {
-  "{if is_negative { "-" } else { "" }}{count / 100}.{(count % 100).zero_pad(2)}"
-}
-
 test "just the players beyond the run-off are rejected, on any pitch" (
   half_length: HalfSide,
   half_width: HalfSide,
@@ -529,8 +414,6 @@ test "a frame that doesn't give the attack keeps that of the frame before" with 
   })
 }
 
-// What a frame's one row says of the attack. The rows are written in the order of their `rank`.
-data Said { attacking: Team?, home_direction: Direction?, rank: Few }
 type Clip = List<Said> where 1 <= it.size <= 6
 
 test "each picture has the attack that was last given at or before it, in any order of rows" (
@@ -601,12 +484,6 @@ test "only the first line that isn't UTF-8 is named, whatever surrounds it" (
   })
 }
 
-// Home's 9 stands beyond all but the goalkeeper.
-fn breakaway(frame: Int) -> Text {
-  "{frame},9,home,38,5,6,-2\n{frame},10,home,11,-5,6,1\n"
-    + "{frame},21,away,47,0,0,0\n{frame},25,away,25,5,4,-1\n"
-}
-
 test "the ball changes no share, and a frame with only a ball is all contested" with scenarios {
   input = "{header}{breakaway(0)}0,9,ball,12,-4,8,1\n1,,Ball,70,-50,,\n{breakaway(1)}"
     + "{breakaway(2)}2,ball,ball,,,NaN,NaN\n3,,ball,0,0,,\n"
@@ -656,15 +533,6 @@ test "a picture shows its own frame's ball" with scenarios {
     expect pixels_of(1, 1000, 500).color_at(350, 150) == "ffffff"
     expect pixels_of(2, 1000, 500).color_at(350, 150) == "f08028"
   })
-}
-
-// The rows of the table that --offside prints, below its header.
-fn offside_rows(input: Str, stderr: Str, flags: Str = "") -> List<Text> {
-  result = run_command("- out --offside --size 200 {flags}", input: input)
-  expect result.exit_code == 0 and result.stderr == stderr
-  lines = result.stdout.lines().map(line => "{line}")
-  expect lines[0] == "{table_header}  offside"
-  copy lines[1..]
 }
 
 test "--offside leaves out attackers beyond the line, and counts them" with scenarios {
@@ -880,25 +748,6 @@ test "the README's example of offside prints its table" with scenarios {
   })
 }
 
-// A file whose frames have gaps, and aren't in order.
-const sparse = """
-  frame,id,team,x,y,vx,vy
-  0,9,home,-30,2,3,0
-  0,4,away,-5,-3,1,0
-  9,9,home,-21,4,5,1
-  9,4,away,2,-6,4,0
-  25,9,home,-6,7,6,0
-  25,4,away,14,-1,5,1
-  100,9,home,19,3,7,-1
-  100,4,away,33,4,2,0
-  50,9,home,4,9,6,-2
-  50,4,away,24,2,4,1
-  """
-
-fn run_frames(list: Str, input: Str = sparse) -> CommandResult {
-  run_command("- out --frames '{list}' --columns 21 --rows 14 --size 200", input: input)
-}
-
 test "--frames gives a row and a picture for just the chosen frames, in order" with scenarios {
   with_tool(() => {
     write_file(picture_path(100), "earlier")
@@ -1106,10 +955,6 @@ test "a chosen frame has the row and picture of a whole run, and no other frame 
   })
 }
 
-fn count_in(row: Str, column: Size) -> Int {
-  row.words().list()[column].to_int() else panic("the column has a count")
-}
-
 test "the README's example of choosing frames prints its table" with scenarios {
   with_tool(() => {
     expect run_command("- out --size 100 --frames 0,40-", input: counterattack) == table_of([
@@ -1119,8 +964,6 @@ test "the README's example of choosing frames prints its table" with scenarios {
     ])
   })
 }
-
-const coarse = "- out --columns 21 --rows 14 --size 200"
 
 test "a column headed Home Direction gives the direction" with scenarios {
   input = """
