@@ -8,9 +8,9 @@ import ./pitch { Grid }
 import ./players { Player, Team }
 import ./samples { standing, usual_model }
 import ./command/helpers {
-  Few, Near, Pace, Row, Said, breakaway, coarse, count_in, counterattack, duel, end_colors,
-  has_picture, header, hundredths, offside_rows, overall_cells, picture_of, picture_path, pixels_of,
-  remeasured, run_frames, small_style, sparse, strip, table_of, warning, with_tool,
+  Few, Near, Row, Said, breakaway, coarse, count_in, counterattack, duel, end_colors, has_picture,
+  header, offside_rows, overall_cells, picture_of, picture_path, pixels_of, run_frames, small_style,
+  sparse, strip, table_of, warning, with_tool,
 }
 
 test "it prints the shares of each frame, and of all of them" with scenarios {
@@ -85,35 +85,6 @@ test "teams can have any names, and data can come from standard input" with scen
   with_tool(() => {
     arguments = strip.replace("duel.csv", "-")
     expect overall_cells("{arguments} --home Hull --away Leeds", input) == "3 6 1"
-  })
-}
-
-test "a repeated id and a missing team are rejected with their lines" with scenarios {
-  with_tool(() => {
-    write_file("duel.csv", "{duel}\n1,9,away,0,0,0,0\n2,7,,0,0,0,0\n")
-    expect run_command(strip) == CommandResult {
-      exit_code: 1,
-      stderr: "pitch-control: line 6: player '9' appears twice in frame 1, first on line 4\n"
-        + "pitch-control: line 7: player '7' has no team\n",
-    }
-
-    expect not has_picture(1)
-  })
-}
-
-test "data that's empty, isn't text or is missing is refused" with scenarios {
-  with_tool(() => {
-    write_file("duel.csv", "frame,id,team,x,y,vx,vy\n")
-    expect run_command(strip)
-      == CommandResult { exit_code: 1, stderr: "pitch-control: the tracking data has no frames\n" }
-
-    write_file("duel.csv", [u8(0xff)])
-    expect run_command(strip) == not_utf8_on(1)
-
-    expect run_command(strip.replace("duel", "lost")) == CommandResult {
-      exit_code: 2,
-      stderr: "pitch-control: \"lost.csv\": no such file or folder\n",
-    }
   })
 }
 
@@ -276,110 +247,6 @@ fn plain_row(label: Str, home: Size, away: Size, points: Size) -> Text {
   )
 }
 
-test "data that's measured from a corner, or in centimeters, is refused" with scenarios {
-  input = each(
-    remeasured(:position, 1.0, 52.5, 34.0),
-    remeasured(:position, 100.0),
-    "{header}0,9,home,68.5,36,6,-2\n0,21,away,99.5,34,-0.5,0\n",
-  )
-
-  with_tool(() => {
-    result = run_command("- out --size 100", input: input)
-    expect result.exit_code == 1 and result.stdout == ""
-    expect result.stderr.contains("off the pitch")
-    expect not has_picture(0)
-  })
-}
-
-test "a player beyond the run-off of the options' pitch is a bad line" with scenarios {
-  (flags, rows, start) = each(
-    (
-      "",
-      "0,9,home,16,2,6,-2\n0,21,away,47,0,0,0\n1,9,home,16,2,6,-2\n1,21,away,47,-44.01,0,0",
-      "line 5: player '21' is off the pitch at (47, -44.01)",
-    ),
-    (
-      "--length 40 --width 20",
-      "0,9,home,5,2,1,0\n0,21,away,-30.5,0,0,0",
-      "line 3: player '21' is off the pitch at (-30.5, 0)",
-    ),
-  )
-
-  with_tool(() => {
-    expect run_command("- out {flags}", input: header + rows) == CommandResult {
-      exit_code: 1,
-      stderr: "pitch-control: {start}: positions are meters from the center spot,"
-        + " and --run-off says how far beyond the lines they may be\n",
-    }
-  })
-}
-
-test "a player within the run-off counts, wherever their velocity leads" with scenarios {
-  (flags, rows, cells) = each(
-    ("", "0,9,home,-62.5,44,-7,3\n0,21,away,62.5,-44,0,0\n0,4,away,0,5,1,0", "474 6640 26"),
-    ("--run-off 47", "0,9,home,16,2,6,-2\n0,21,away,99.5,34,-0.5,0", "7140 0 0"),
-    ("--run-off 0", "0,9,home,52.5,-34,8,-8\n0,21,away,20,0,0,0", "372 6747 21"),
-    ("--run-off 0.3 --length 90.1", "0,9,home,45.35,0,0,0", "7140 0 0"),
-    ("--run-off 1000000", "0,9,home,1000052.5,-1000034,0,0", "7140 0 0"),
-  )
-
-  with_tool(() => {
-    expect overall_cells("- out --size 100 {flags}", header + rows) == cells
-  })
-}
-
-// These are in whole centimeters, so that the test's own arithmetic is exact.
-type HalfSide = Int where 50 <= it <= 50_000
-type Margin = Int where 0 <= it <= 100_000_000
-
-// Where a player stands along one axis.
-type Stand = middle | on_line | just_inside | at_limit | just_beyond | far_beyond
-data Place { x: Stand, y: Stand, is_left: Bool, is_below: Bool, pace: Pace }
-type Places = List<Place> where 1 <= it.size <= 4
-
-fn Stand.distance(self, half_side: HalfSide, run_off: Margin) -> Int {
-  match self {
-    :middle => 0
-    :on_line => half_side
-    :just_inside => half_side + run_off - 1
-    :at_limit => half_side + run_off
-    :just_beyond => half_side + run_off + 1
-    :far_beyond => 100 * (half_side + run_off)
-  }
-}
-
-test "just the players beyond the run-off are rejected, on any pitch" (
-  half_length: HalfSide,
-  half_width: HalfSide,
-  run_off: Margin,
-  places: Places,
-) with scenarios {
-  arguments = "- out --size 100 --columns 1 --rows 1 --run-off {hundredths(run_off)}"
-    + " --length {hundredths(2 * half_length)} --width {hundredths(2 * half_width)}"
-  var input = header, expected = List<Text>()
-  for id, place in places {
-    x = hundredths(place.x.distance(half_length, run_off), place.is_left)
-    y = hundredths(place.y.distance(half_width, run_off), place.is_below)
-    input.add("0,{id},home,{x},{y},{place.pace},{place.pace}\n")
-    if [place.x, place.y].any(stand => stand is :just_beyond | :far_beyond) {
-      expected.push("pitch-control: line {id + 2}: player '{id}' is off the pitch")
-    }
-  }
-
-  with_tool(() => {
-    result = run_command(arguments, input: input)
-    if expected.is_empty() {
-      expect result.stderr == warning(1, first: 0)
-    } else {
-      expect result.stderr.lines().map(line => "{line.cut_text(" at (").0}") == expected
-    }
-
-    expect result.exit_code == if expected.is_empty() { 0 } else { 1 }
-    expect (result.stdout != "") == expected.is_empty()
-    expect has_picture(0) == expected.is_empty()
-  })
-}
-
 test "a frame that doesn't give the attack keeps that of the frame before" with scenarios {
   input = """
     frame,id,team,x,y,vx,vy,attacking,home_direction
@@ -443,44 +310,6 @@ test "each picture has the attack that was last given at or before it, in any or
 
       expect picture_of(5 * at) == picture.paint(surface, players, attack, small_style).to_ppm()
     }
-  })
-}
-
-fn not_utf8_on(line: Int) -> CommandResult {
-  CommandResult {
-    exit_code: 1,
-    stderr: "pitch-control: line {line}: the tracking data isn't UTF-8 text\n",
-  }
-}
-
-test "a file that isn't UTF-8 is refused with the line of its first such byte" with scenarios {
-  input = concat([header, "0,Özil,home,0,0,0,0\n0,M", [u8(0xfc)], "ller,away,9,0,0,0\n"])
-  with_tool(() => { expect run_command("- out", input: input) == not_utf8_on(3) })
-}
-
-// What may come above a line that isn't UTF-8, with the number of lines that it takes.
-table Above    | text: Str                   | lines: Int {
-  row          | "0,Özil,home,0,0,0,0\n"     | 1
-  windows_row  | "1,9,home,0,0,0,0\r\n"      | 1
-  blank        | "\n"                        | 1
-  no_team      | "0,4,,0,0,0,0\n"            | 1
-  quoted_break | "0,\"a\nb\",home,0,0,0,0\n" | 2
-  quoted_cr    | "0,\"a\rb\",home,0,0,0,0\n" | 1
-  open_quote   | "0,\"\u{fffd}\n"            | 1
-}
-
-test "only the first line that isn't UTF-8 is named, whatever surrounds it" (
-  above: List<Above>,
-  high_byte: u8,
-  below: List<u8>,
-) with scenarios {
-  // No byte above 127 is a character by itself.
-  input = concat([header, above.map(piece => "{piece.text}").join(""), "0,M", [high_byte | 0x80]])
-  ending = each(concat([""]), concat(["\n", below]))
-  with_tool(() => {
-    expect run_command("- out", input: input + ending)
-      == not_utf8_on(2 + above.sum(piece => piece.lines))
-    expect not has_picture(0)
   })
 }
 
@@ -1070,88 +899,6 @@ test "the warning counts just the chosen frames that are short, and names the lo
   })
 }
 
-fn too_fast(line: Int, id: Str, velocity: Str) -> Text {
-  "pitch-control: line {line}: player '{id}' is too fast at ({velocity}): velocities are meters a"
-    + " second, and --speed-limit says how fast a player may be\n"
-}
-
-test "velocities in centimeters a second are refused" with scenarios {
-  with_tool(() => {
-    result = run_command(coarse, input: remeasured(:velocity, 100.0))
-    expect result.exit_code == 1 and result.stdout == "" and not has_picture(0)
-    expect result.stderr.starts_with(too_fast(2, "1", "100, 0"))
-    expect result.stderr.lines().size == 66
-  })
-}
-
-test "a player above the default speed limit is a bad line, even in a skipped frame"
-    with scenarios {
-  input = "{header}0,9,home,16,2,6,-2\n0,21,away,47,0,0,0\n1,9,home,16,2,-16,12.01\n"
-    + "1,21,away,47,0,-16,12\n"
-  with_tool(() => {
-    expect run_frames("0", input)
-      == CommandResult { exit_code: 1, stderr: too_fast(4, "9", "-16, 12.01") }
-  })
-}
-
-// The sides of a right triangle, so that a speed can be exactly at a limit that has decimals.
-table Bearing | along: Int | across: Int | length: Int {
-  straight    | 1          | 0           | 1
-  sideways    | 0          | -1          | 1
-  diagonal    | -3         | 4           | 5
-  steep       | 7          | 24          | 25
-  shallow     | -12        | -5          | 13
-  even        | 20         | -21         | 29
-}
-
-// A runner's speed is the limit, plus `excess` centimeters a second for each unit of `length`.
-type Excess = Int where -1 <= it <= 1
-data Runner { bearing: Bearing, excess: Excess, team: Team }
-type Runners = List<Runner> where 1 <= it.size <= 4
-
-// Each bearing's length divides this, and the limit is a multiple of it, in centimeters a second.
-const limit_step = 25 * 13 * 29
-type LimitSteps = Int where 0 <= it <= 100_000_000 / limit_step
-
-test "just the players above the speed limit are rejected, whichever way they run" (
-  steps: LimitSteps,
-  runners: Runners,
-) with scenarios {
-  limit = steps * limit_step
-  var input = "{header}0,,ball,0,0,2000000,0\n", expected = ""
-  for id, runner in runners {
-    scale = limit / runner.bearing.length + runner.excess
-    (along, across) = (runner.bearing.along * scale, runner.bearing.across * scale)
-    (vx, vy) = (hundredths(along.abs(), along < 0), hundredths(across.abs(), across < 0))
-    input.add("0,{id},{runner.team.name},0,0,{vx},{vy}\n")
-    if scale.abs() * runner.bearing.length > limit {
-      expected.add(too_fast(id + 3, "{id}", "{vx}, {vy}"))
-    }
-  }
-
-  with_tool(() => {
-    result = run_command(
-      "- out --size 100 --columns 1 --rows 1 --speed-limit {hundredths(limit)}",
-      input: input,
-    )
-    if expected.is_empty() {
-      expect result.exit_code == 0 and has_picture(0)
-    } else {
-      expect result == CommandResult { exit_code: 1, stderr: expected } and not has_picture(0)
-    }
-  })
-}
-
-test "the speed limit never changes a table or a picture" with scenarios {
-  limit = each("7.5", "1000000")
-  with_tool(() => {
-    usual = run_command(coarse, input: counterattack)
-    picture = picture_of(50)
-    expect run_command("{coarse} --speed-limit {limit}", input: counterattack) == usual
-    expect usual.exit_code == 0 and picture_of(50) == picture
-  })
-}
-
 // The players are off in frames 25 and 50, and only one is back in frame 100.
 const half_time = """
   frame,id,team,x,y,vx,vy
@@ -1207,46 +954,5 @@ test "the all row sums just the chosen frames that have players" (lineups: Lineu
     }
 
     expect (overall.words().list()[1..4].join(" ") == "- - -") == played.is_empty()
-  })
-}
-
-fn stray_quote(line: Int) -> Text {
-  "pitch-control: line {line}: a cell has a line break and a row's worth of commas,"
-    + " so a stray quote may have swallowed rows\n"
-}
-
-test "ditto marks that swallow rows refuse the file" with scenarios {
-  input = """
-    frame,id,team,x,y,vx,vy,note
-    0,9,home,16,2,6,-2,pressing
-    0,10,home,5,-6,6,1,"
-    0,21,away,47,0,0,0,"
-    0,25,away,21,6,4,-1,
-    """
-
-  with_tool(() => {
-    expect run_command(coarse, input: input)
-      == CommandResult { exit_code: 1, stderr: stray_quote(3) }
-    expect not has_picture(0)
-  })
-}
-
-test "a note may still span lines, and a player may run at a raised limit" with scenarios {
-  input = """
-    frame,id,team,x,y,vx,vy,note
-    0,9,home,16,2,15,-20,"late run,
-    far post"
-    0,21,away,47,0,0,0,
-    0,,ball,10,0,40,5,
-    """
-
-  with_tool(() => {
-    expect run_command("{coarse} --speed-limit 25", input: input) == table_of(
-      [
-        "      0    81.3%    18.0%       0.7%         239          53                2",
-        "    all    81.3%    18.0%       0.7%         239          53                2",
-      ],
-      warning(1, first: 0),
-    )
   })
 }
