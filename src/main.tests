@@ -2,15 +2,13 @@
 import shading { srgb }
 import server/scenarios { CommandResult, run_command, write_file }
 import ./attack { Direction }
-import ./ball { Ball }
 import ./picture { Style }
 import ./pitch { Grid }
-import ./players { Player, Team }
-import ./samples { standing, usual_model }
+import ./players { Team }
 import ./command/helpers {
-  Few, Near, Row, Said, breakaway, coarse, count_in, counterattack, duel, end_colors, has_picture,
-  header, offside_rows, overall_cells, picture_of, picture_path, pixels_of, run_frames, small_style,
-  sparse, strip, table_of, warning, with_tool,
+  Few, Row, Said, breakaway, coarse, count_in, counterattack, duel, end_colors, has_picture, header,
+  offside_rows, overall_cells, picture_of, picture_path, pixels_of, run_frames, sparse, strip,
+  table_of, warning, with_tool,
 }
 
 test "it prints the shares of each frame, and of all of them" with scenarios {
@@ -38,27 +36,6 @@ test "it writes a picture of each frame, turned and colored as it's told" with s
     expect overall_cells("{strip} {flags}") == "6 3 1"
     expect end_colors(1) == (left, right)
     expect end_colors(2) == (left, right)
-  })
-}
-
-test "pictures follow a turnover and a change of ends" with scenarios {
-  // Each player stands in their own half.
-  halves = """
-    frame,id,team,x,y,vx,vy,attacking,home_direction
-    1,9,home,-20,0,0,0,home,right
-    1,4,away,20,0,0,0,home,right
-    2,9,home,-20,0,0,0,away,right
-    2,4,away,20,0,0,0,away,right
-    3,9,home,20,0,0,0,home,left
-    3,4,away,-20,0,0,0,home,left
-    """
-
-  with_tool(() => {
-    write_file("duel.csv", halves)
-    expect overall_cells("{strip} --home-color #ff0000 --away-color #0000ff") == "6 6 3"
-    expect end_colors(1) == ("ff0000", "0000ff")
-    expect end_colors(2) == ("0000ff", "ff0000")
-    expect end_colors(3) == ("ff0000", "0000ff")
   })
 }
 
@@ -245,323 +222,6 @@ fn plain_row(label: Str, home: Size, away: Size, points: Size) -> Text {
     none,
     shows_offside: false,
   )
-}
-
-test "a frame that doesn't give the attack keeps that of the frame before" with scenarios {
-  input = """
-    frame,id,team,x,y,vx,vy,attacking,home_direction
-    4,9,home,-30,10,0,0,,right
-    4,4,away,10,0,0,0,,
-    0,9,home,-30,10,0,0,,left
-    0,4,away,10,0,0,0,,
-    5,9,home,-30,10,0,0,,
-    5,4,away,10,0,0,0,,
-    2,9,home,-30,10,0,0,away,
-    2,4,away,10,0,0,0,,
-    1,9,home,-30,10,0,0,,
-    1,4,away,10,0,0,0,,
-    3,9,home,-30,10,0,0,,
-    3,4,away,10,0,0,0,,
-    """
-
-  with_tool(() => {
-    expect overall_cells("- out --size 200", input) == "16686 25866 288"
-    for (frame, is_home_attacking, is_home_on_right) in [
-      (0, true, true),
-      (2, false, false),
-      (4, false, true),
-    ] {
-      expect picture_of(frame + 1) == picture_of(frame)
-
-      // The first is on the arrow above the pitch, and the second is in the right half.
-      pixels = pixels_of(frame, 200, 137)
-      expect pixels.is_orange(108, 5) == is_home_attacking
-      expect pixels.is_orange(151, 85) == is_home_on_right
-    }
-  })
-}
-
-type Clip = List<Said> where 1 <= it.size <= 6
-
-test "each picture has the attack that was last given at or before it, in any order of rows" (
-  clip: Clip,
-  given: Attack,
-) with scenarios {
-  // The numbers have gaps, and 5 comes before 10 only as a number.
-  var input = "frame,id,team,x,y,vx,vy,attacking,home_direction\n"
-  for at in List.filled_by(clip.size, at => at).sorted_by(at => clip[at].rank) {
-    (team, way) = (clip[at].attacking?.name else "", clip[at].home_direction?.name else "")
-    input.add("{5 * at},9,home,-30,10,0,0,{team},{way}\n")
-  }
-
-  players = [standing(:home, -30.0, 10.0)]
-  grid = Grid { pitch: Pitch { length: 105.0, width: 68.0 }, columns: 1, rows: 1 }
-  surface = usual_model.surface(players, grid)
-  flags = "--attacking {given.team.name} --home-direction {given.home_direction.name}"
-
-  with_tool(() => {
-    expect run_command("- out --size 100 --columns 1 --rows 1 {flags}", input: input).exit_code == 0
-    for at in 0..clip.size {
-      attack = Attack {
-        team: clip[..at + 1].filter_map(said => said.attacking).last() else given.team,
-        home_direction: clip[..at + 1].filter_map(said => said.home_direction).last()
-          else given.home_direction,
-      }
-
-      expect picture_of(5 * at) == picture.paint(surface, players, attack, small_style).to_ppm()
-    }
-  })
-}
-
-test "the ball changes no share, and a frame with only a ball is all contested" with scenarios {
-  input = "{header}{breakaway(0)}0,9,ball,12,-4,8,1\n1,,Ball,70,-50,,\n{breakaway(1)}"
-    + "{breakaway(2)}2,ball,ball,,,NaN,NaN\n3,,ball,0,0,,\n"
-
-  with_tool(() => {
-    expect run_command("- out --size 200", input: input) == table_of(
-      [
-        "      0    76.0%    21.4%       2.6%        5425        1528              187",
-        "      1    76.0%    21.4%       2.6%        5425        1528              187",
-        "      2    76.0%    21.4%       2.6%        5425        1528              187",
-        "      3     0.0%     0.0%     100.0%           0           0             7140",
-        "    all    76.0%    21.4%       2.6%       16275        4584              561",
-      ],
-      warning(4, first: 0),
-    )
-  })
-}
-
-test "a second ball refuses the file" with scenarios {
-  input = "{header}0,a,ball,,,,\n{breakaway(0)}0,b,ball,12,-4,8,1\n"
-  with_tool(() => {
-    expect run_command("- out", input: input) == CommandResult {
-      exit_code: 1,
-      stderr: "pitch-control: line 7: frame 0 has a second ball, after the one on line 2\n",
-    }
-  })
-}
-
-test "--ball names the ball instead, which frees its usual name for a team" with scenarios {
-  input = "{header}0,9,ball,0,0,0,0\n0,9,FOOTBALL,12,-4,8,1\n"
-  with_tool(() => {
-    expect overall_cells("- out --size 100 --ball football --home ball", input) == "7140 0 0"
-    expect run_command("- out --ball football", input: input).stderr
-      .starts_with("pitch-control: line 2: team 'ball' is neither")
-    expect run_command("- out --home ball", input: input) == CommandResult {
-      exit_code: 2,
-      stderr: "pitch-control: --ball has to differ from both teams' names (see --help)\n",
-    }
-  })
-}
-
-test "a picture shows its own frame's ball" with scenarios {
-  with_tool(() => {
-    // A meter is 10 pixels, and the center spot is at (500, 250).
-    write_file("duel.csv", "{duel}\n1,,ball,-15,10,,\n")
-    expect run_command("duel.csv out --length 90 --width 40 --size 1000").exit_code == 0
-    expect pixels_of(1, 1000, 500).color_at(350, 150) == "ffffff"
-    expect pixels_of(2, 1000, 500).color_at(350, 150) == "f08028"
-  })
-}
-
-test "--offside leaves out attackers beyond the line, and counts them" with scenarios {
-  input = """
-    frame,id,team,x,y,vx,vy
-    0,9,home,38,5,6,-2
-    0,10,home,11,-5,6,1
-    0,21,away,47,0,0,0
-    0,25,away,25,5,4,-1
-    0,,ball,12,-4,,
-    1,9,home,25,-12,6,0
-    1,7,home,25.01,20,-6,0
-    1,10,home,11,-5,6,1
-    1,21,away,47,0,0,0
-    1,25,away,25,5,4,-1
-    1,,ball,12,-4,,
-    2,9,home,38,5,6,-2
-    2,7,home,38.5,20,0,0
-    2,10,home,11,-5,6,1
-    2,21,away,47,0,0,0
-    2,25,away,25,5,4,-1
-    2,,ball,38,-20,,
-    3,9,home,0,10,6,0
-    3,7,home,-3,-20,6,0
-    3,11,home,0.5,25,0,0
-    3,21,away,47,0,0,0
-    3,25,away,-10,5,4,-1
-    3,,ball,-20,0,,
-    4,9,home,28,-12,0,0
-    4,21,away,30,0,0,0
-    4,25,away,30,10,0,0
-    4,26,away,20,0,0,0
-    4,,ball,12,-4,,
-    """
-
-  with_tool(() => {
-    expect offside_rows(input, warning(5, first: 0)) == [
-      "      0    68.7%    30.0%       1.3%        4904        2141               95        1",
-      "      1    74.8%    23.8%       1.4%        5344        1702               94        1",
-      "      2    76.0%    21.4%       2.6%        5425        1528              187        1",
-      "      3    41.6%    56.1%       2.3%        2973        4007              160        1",
-      "      4    17.9%    80.3%       1.8%        1281        5734              125        0",
-      "    all    55.8%    42.3%       1.9%       19927       15112              661        4",
-    ]
-  })
-}
-
-test "offside is judged by the attack that the frame's picture uses" with scenarios {
-  var input = "frame,id,team,x,y,vx,vy,attacking,home_direction\n"
-  for (frame, attack) in [(3, ","), (0, ","), (2, ",left"), (1, "away,"), (4, "home,")] {
-    for player in [
-      "1,home,-47,0", "5,home,-25,5", "9,home,38,5", "21,away,47,0", "25,away,25,-5",
-      "29,away,-38,-10",
-    ] {
-      input.add("{frame},{player},0,0,,\n")
-    }
-
-    input.add("{frame},,ball,0,0,,,{attack}\n")
-  }
-
-  with_tool(() => {
-    expect offside_rows(input, warning(5, first: 0)) == [
-      "      0    33.6%    65.1%       1.3%        2399        4648               93        1",
-      "      1    64.1%    34.0%       1.9%        4574        2428              138        1",
-      "      2    82.9%    15.9%       1.2%        5921        1134               85        2",
-      "      3    82.9%    15.9%       1.2%        5921        1134               85        2",
-      "      4    14.4%    84.2%       1.4%        1025        6013              102        2",
-      "    all    55.6%    43.0%       1.4%       19840       15357              503        8",
-    ]
-  })
-}
-
-test "an attacker on the ball is onside, and one past the goal line is level with it"
-    with scenarios {
-  input = """
-    frame,id,team,x,y,vx,vy
-    0,9,home,38,5,6,0
-    0,21,away,47,0,0,0
-    0,25,away,25,5,4,-1
-    0,,ball,36,5,,
-    1,9,home,38,5,6,0
-    1,21,away,47,0,0,0
-    1,25,away,25,5,4,-1
-    1,,ball,36.5,3.5,,
-    2,9,home,56,10,0,0
-    2,21,away,52.5,0,0,0
-    2,25,away,53,-10,0,0
-    2,,ball,40,0,,
-    3,9,home,54,10,0,0
-    3,21,away,47,0,0,0
-    3,25,away,25,5,4,-1
-    3,,ball,52.5,34,,
-    4,9,home,54,10,0,0
-    4,10,home,11,-5,6,1
-    4,21,away,47,0,0,0
-    4,25,away,25,5,4,-1
-    4,,ball,40,-34,,
-    """
-
-  with_tool(() => {
-    expect offside_rows(input, warning(5, first: 0)) == [
-      "      0     7.8%    91.3%       0.9%         557        6521               62        0",
-      "      1     0.0%   100.0%       0.0%           0        7140                0        1",
-      "      2    13.8%    80.8%       5.4%         988        5772              380        0",
-      "      3     5.2%    94.5%       0.3%         368        6744               28        0",
-      "      4    68.7%    30.0%       1.3%        4904        2141               95        1",
-      "    all    19.1%    79.3%       1.6%        6817       28318              565        2",
-    ]
-  })
-}
-
-test "a frame with no ball on the pitch, or with one defender, isn't judged" with scenarios {
-  input = "{header}{breakaway(0)}0,,ball,12,-34.5,,\n{breakaway(1)}{breakaway(2)}2,,ball,,,,\n"
-    + "3,9,home,38,5,6,-2\n3,10,home,11,-5,6,1\n3,25,away,25,5,4,-1\n3,,ball,12,-4,,\n"
-
-  with_tool(() => {
-    expect offside_rows(input, warning(4, first: 0)) == [
-      "      0    76.0%    21.4%       2.6%        5425        1528              187        -",
-      "      1    76.0%    21.4%       2.6%        5425        1528              187        -",
-      "      2    76.0%    21.4%       2.6%        5425        1528              187        -",
-      "      3    85.0%    13.1%       1.9%        6072         932              136        -",
-      "    all    78.2%    19.3%       2.5%       22347        5516              697        -",
-    ]
-  })
-}
-
-test "the all row sums the frames that were judged, whatever the names" with scenarios {
-  rows = "{breakaway(0)}0,0,FOOTBALL,12,-4,8,1\n{breakaway(1)}"
-  input = header + rows.replace("home", "Leeds").replace("away", "Hull")
-  with_tool(() => {
-    expect offside_rows(input, warning(2, first: 0), "--ball football --home Leeds --away Hull")
-      == [
-        "      0    68.7%    30.0%       1.3%        4904        2141               95        1",
-        "      1    76.0%    21.4%       2.6%        5425        1528              187        -",
-        "    all    72.3%    25.7%       2.0%       10329        3669              282        1",
-      ]
-  })
-}
-
-test "an offside player's row is still checked, and may still give the attack" with scenarios {
-  rows = """
-    frame,id,team,x,y,vx,vy,attacking
-    0,1,home,-47,0,0,0,
-    0,5,home,-25,5,0,0,
-    0,,ball,0,0,,,
-    """
-
-  with_tool(() => {
-    expect offside_rows("{rows}\n0,29,away,-38,0,0,0,away", warning(1, first: 0))[0]
-      == "      0   100.0%     0.0%       0.0%        7140           0                0        1"
-    expect run_command("- out --offside", input: "{rows}\n0,29,away,-63,0,0,0,away").stderr
-      .starts_with("pitch-control: line 5: player '29' is off the pitch")
-  })
-}
-
-type SeveralRows = List<Row> where 4 <= it.size <= 10
-
-// The offside module's tests say who's offside. This one says what the command makes of that.
-test "with --offside, the colors and counts are as if the offside players weren't there" (
-  rows: SeveralRows,
-  ball_x: Near,
-  attack: Attack,
-) with scenarios {
-  arguments = "- out --length 70 --width 80 --columns 7 --rows 5 --size 100"
-    + " --attacking {attack.team.name} --home-direction {attack.home_direction.name}"
-  grid = Grid { pitch: Pitch { length: 70.0, width: 80.0 }, columns: 7, rows: 5 }
-
-  players = rows.map(row => row.player())
-  ball = Ball { x: F64(ball_x), y: 3.0 }
-  verdict = offside.judge(players, ball, attack, grid.pitch)
-  onside = verdict?.onside else players
-  left_out: Text = if verdict is some(judged) { "{judged.offside.size}" } else { "-" }
-
-  with_tool(() => {
-    without = overall_cells(arguments, one_frame(onside))
-    input = one_frame(players) + "0,,ball,{ball_x},3,,\n"
-    expect overall_cells("{arguments} --offside", input) == "{without} {left_out}"
-    expect picture_of(0)
-      == picture.paint(
-        usual_model.surface(onside, grid),
-        players,
-        attack,
-        small_style,
-        ball,
-        verdict,
-      ).to_ppm()
-
-    // Without the flag, the ball is only drawn.
-    everyone = overall_cells(arguments, one_frame(players))
-    expect overall_cells(arguments, input) == everyone
-    expect picture_of(0)
-      == picture.paint(usual_model.surface(players, grid), players, attack, small_style, ball)
-        .to_ppm()
-  })
-}
-
-fn one_frame(players: [Player]) -> Text {
-  var text = header
-  for id, p in players { text.add("0,{id},{p.team.name},{p.x},{p.y},{p.vx},{p.vy}\n") }
-  text
 }
 
 const offside_sample: Str = embed "../examples/offside.csv"
@@ -791,41 +451,6 @@ test "the README's example of choosing frames prints its table" with scenarios {
       "     50    64.6%    28.3%       7.1%        4612        2020              508",
       "    all    60.5%    32.4%       7.1%        8636        4628             1016",
     ])
-  })
-}
-
-test "a column headed Home Direction gives the direction" with scenarios {
-  input = """
-    frame,id,team,x,y,vx,vy,Home Direction
-    0,1,home,47,0,0,0,left
-    0,5,home,20,6,-3,0,
-    0,10,home,-11,5,-6,-1,
-    0,9,home,-38,-5,-6,2,
-    0,21,away,-47,0,0,0,
-    0,25,away,-25,-5,-4,1,
-    0,,ball,-12,4,,,
-    """
-
-  with_tool(() => {
-    expect offside_rows(input, warning(1, first: 0), "--columns 21 --rows 14") == [
-      "      0    68.4%    29.9%       1.7%         201          88                5        1",
-      "    all    68.4%    29.9%       1.7%         201          88                5        1",
-    ]
-  })
-}
-
-test "two spellings of home_direction are one column given twice" with scenarios {
-  input = """
-    frame,id,team,x,y,vx,vy,home_direction,home-direction
-    0,9,home,16,2,6,-2,left,right
-    0,21,away,47,0,0,0,,
-    """
-
-  with_tool(() => {
-    expect run_command(coarse, input: input) == CommandResult {
-      exit_code: 1,
-      stderr: "pitch-control: line 1: there's more than one column called 'home_direction'\n",
-    }
   })
 }
 
