@@ -41,7 +41,7 @@
 - If a frame has only one team's players, that team controls the whole pitch. So do the defenders, if every attacker is offside.
 - Players in the run-off count, even if they're outside the picture, and a velocity above the top speed counts in full.
 - Probabilities are rounded to millionths before they're compared with the threshold, which is at least 0.5 and less than 1.
-- The teams' shares are rounded to a tenth of a percent, and the contested share is what's left of 100%.
+- The teams' shares are rounded to a tenth of a percent, with a tie going to the even digit, and the contested share is what's left of 100%.
 - The 2 meters of being on the ball allow a picometer for rounding, so that a player at 33.7 is on a ball at 31.7.
 - The run-off's limit is rounded to a nanometer where that widens it, so that with `--length 90.1 --run-off 0.3`, an x of 45.35 is exactly at it.
 - The speed limit allows about one part in 10^15 for rounding, so that a speed that's exactly at it is accepted in any decimals. Neither `vx` nor `vy` may be above it at all.

@@ -6,7 +6,7 @@ import ./picture { Style }
 import ./pitch { Grid }
 import ./players { Team }
 import ./command/helpers {
-  Few, Row, counterattack, has_picture, offside_rows, picture_of, strip, table_of, warning,
+  Few, Row, counterattack, has_picture, header, offside_rows, picture_of, strip, table_of, warning,
   with_tool,
 }
 
@@ -19,6 +19,19 @@ test "it prints the shares of each frame, and of all of them" with scenarios {
         "    all    60.0%    30.0%      10.0%           6           3                1",
       ],
       warning(2, first: 1),
+    )
+  })
+}
+
+test "a share that's halfway between two tenths rounds to the even one" with scenarios {
+  input = "{header}0,1,home,-52,0,0,0\n0,2,away,-40,0,0,0\n"
+  with_tool(() => {
+    expect run_command("- out --columns 16 --rows 1 --size 200", input: input) == table_of(
+      [
+        "      0     6.2%    93.8%       0.0%           1          15                0",
+        "    all     6.2%    93.8%       0.0%           1          15                0",
+      ],
+      warning(1, first: 0),
     )
   })
 }

@@ -1,4 +1,4 @@
-// Files that are refused for their rows, their bytes or their quotes.
+// Which files are refused for their rows, their bytes or their quotes.
 import server/scenarios { CommandResult, run_command, write_file }
 import ./helpers { coarse, duel, has_picture, header, strip, table_of, warning, with_tool }
 
@@ -12,6 +12,26 @@ test "a repeated id and a missing team are rejected with their lines" with scena
     }
 
     expect not has_picture(1)
+  })
+}
+
+test "one bad line is enough to refuse a file" with scenarios {
+  (input, complaint) = each(
+    (
+      "{header}0,9,home,16,2,6,-2\n1,9,home,17,2,6,-2\n0,9,away,47,0,0,0\n",
+      "line 4: player '9' appears twice in frame 0, first on line 2",
+    ),
+    ("{header}0,9,home,16,2,6,-2\n0,21, ,47,0,0,0\n", "line 3: player '21' has no team"),
+    (
+      "frame,id,team,x,y,vx,vy,attacking\n0,9,home,16,2,6,-2,home\n0,21,away,47,0,0,0,away\n",
+      "line 3: attacking differs from an earlier line of frame 0",
+    ),
+  )
+
+  with_tool(() => {
+    expect run_command(coarse, input: input)
+      == CommandResult { exit_code: 1, stderr: "pitch-control: {complaint}\n" }
+    expect not has_picture(0)
   })
 }
 
@@ -87,6 +107,21 @@ test "ditto marks that swallow rows refuse the file" with scenarios {
     expect run_command(coarse, input: input)
       == CommandResult { exit_code: 1, stderr: stray_quote(3) }
     expect not has_picture(0)
+  })
+}
+
+test "a header may span lines, in a file that's untidy in every other way too" with scenarios {
+  input = "\u{feff}VY, vx ,Y,X,\"coach's\r\nnote\",Team,Id,Frame\r\n"
+    + "4,-3, 2.5 ,1e1,\"left, then right\", Home ,gk,7\r\n\r\n0,1,-12,30,,AWAY,GK,07\r\n"
+
+  with_tool(() => {
+    expect run_command(coarse, input: input) == table_of(
+      [
+        "      7    70.1%    28.6%       1.3%         206          84                4",
+        "    all    70.1%    28.6%       1.3%         206          84                4",
+      ],
+      warning(1, first: 7),
+    )
   })
 }
 

@@ -1,7 +1,7 @@
 // Choosing frames with --frames.
 import server/scenarios { CommandResult, run_command, write_file }
 import ./helpers {
-  Said, breakaway, count_in, has_picture, header, offside_rows, picture_of, picture_path,
+  Said, breakaway, coarse, count_in, has_picture, header, offside_rows, picture_of, picture_path,
   run_frames, sparse, table_of, warning, with_tool,
 }
 
@@ -75,6 +75,27 @@ test "the all row counts the offside players of just the chosen frames" with sce
       "     30    85.7%    11.9%       2.4%         252          35                7        -",
       "    all    85.7%    11.9%       2.4%         252          35                7        -",
     ]
+  })
+}
+
+test "if --frames is given twice, the last list counts" with scenarios {
+  input = """
+    frame,id,team,x,y,vx,vy
+    0,1,home,-30,2,3,0
+    0,2,away,-5,-3,1,0
+    50,1,home,4,9,6,-2
+    50,2,away,24,2,4,1
+    """
+
+  with_tool(() => {
+    expect run_command("{coarse} --frames 0 --frames 50", input: input) == table_of(
+      [
+        "     50    65.0%    34.0%       1.0%         191         100                3",
+        "    all    65.0%    34.0%       1.0%         191         100                3",
+      ],
+      warning(1, first: 50),
+    )
+    expect not has_picture(0)
   })
 }
 

@@ -1,6 +1,6 @@
 // The options' effects and their ranges.
 import server/scenarios { run_command }
-import ./helpers { duel, overall_cells, strip, warning, with_tool }
+import ./helpers { duel, overall_cells, strip, table_of, warning, with_tool }
 
 test "each of the model's settings has its effect" with scenarios {
   with_tool(() => {
@@ -8,6 +8,31 @@ test "each of the model's settings has its effect" with scenarios {
     expect overall_cells("{strip} --top-speed 300") == "2 2 6"
     expect overall_cells("{strip} --sharpness 0.01") == "0 0 10"
     expect overall_cells("{strip} --sharpness 0.01 --threshold 0.5") == "6 3 1"
+  })
+}
+
+test "the model, the pitch and the grid can all be set at once" with scenarios {
+  arguments = "- out --reaction-time 0.4 --top-speed 7 --sharpness 1.5 --threshold 0.8"
+    + " --length 40 --width 20 --columns 20 --rows 10 --size 200"
+  input = """
+    frame,id,team,x,y,vx,vy
+    0,1,home,-8,3,4,-1
+    0,2,home,6,-6,2,2
+    0,3,away,9,2,-3,0
+    0,4,away,17,0,0,0
+    5,1,home,-7,3,5,0
+    5,2,away,8,2,-2,1
+    """
+
+  with_tool(() => {
+    expect run_command(arguments, input: input) == table_of(
+      [
+        "      0    44.0%    17.5%      38.5%          88          35               77",
+        "      5    40.0%    36.0%      24.0%          80          72               48",
+        "    all    42.0%    26.8%      31.2%         168         107              125",
+      ],
+      warning(2, first: 0),
+    )
   })
 }
 
