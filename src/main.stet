@@ -36,7 +36,7 @@ fn read_frames(options: Options) -> List<Frame> {
 
   input = io.reader_or_stdin(options.tracking.path()).read_all()
   text = tracking_csv.decode(input)
-  frames = tracking_csv.read(text, options.team_names(), options.ground())
+  frames = tracking_csv.read(text, options.labels(), options.ground())
   if frames.is_empty() { fail NoFrames {} }
   if options.frames is some(list) { list.check_matches(frames) }
   frames

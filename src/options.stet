@@ -10,7 +10,7 @@ import ./view { PictureSize }
 import ./control { Model, ReactionTime, Sharpness, Speed }
 import ./pitch { CellCount, Grid, Ground, Pitch, RunOff, Side, SpeedLimit }
 import ./shares { Threshold }
-import ./tracking { BallName, FrameNumber, TeamNames }
+import ./tracking { BallName, FrameNumber, Labels }
 
 type TeamName = Text where not it.is_empty(), "can't be empty"
 type TeamColor = Color where it.alpha() == 255, "can't be transparent"
@@ -105,7 +105,7 @@ pub fn Options.ground(self) -> Ground {
   Ground { pitch: @pitch(), run_off: @run_off, speed_limit: @speed_limit }
 }
 
-pub fn Options.team_names(self) -> TeamNames { TeamNames { home: @home, away: @away, ball: @ball } }
+pub fn Options.labels(self) -> Labels { Labels { home: @home, away: @away, ball: @ball } }
 
 pub fn Options.attack(self) -> Attack {
   Attack { team: @attacking, home_direction: @home_direction }

@@ -8,7 +8,7 @@ pub type Problem =
   | missing_column(name: Text)
   | repeated_column(name: Text)
   | bad_frame_number(cell: Text)
-  | bad_component(column: Text, cell: Text)
+  | bad_number(column: Text, cell: Text)
   | off_pitch(id: Text, x: Text, y: Text)
   | too_fast(id: Text, vx: Text, vy: Text)
   | no_id
@@ -29,7 +29,7 @@ pub fn BadLine.message(self) -> Text {
     :missing_column(name) => "there's no column called '{name}'"
     :repeated_column(name) => "there's more than one column called '{name}'"
     :bad_frame_number(cell) => "frame has to be a whole number, 0 or more, but it's '{cell}'"
-    :bad_component(column, cell) =>
+    :bad_number(column, cell) =>
       "{column} has to be a number from -1000000 to 1000000, but it's '{cell}'"
     :off_pitch(id, x, y) =>
       "player '{id}' is off the pitch at ({x}, {y}): positions are meters from the center spot,"

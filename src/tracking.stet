@@ -11,7 +11,7 @@ pub const full_team = 11
 pub type BallName = Text where not it.is_blank(), "can't be blank"
 
 // What the input's team column calls the two teams and the ball.
-pub data TeamNames { home: Text = "home", away: Text = "away", ball: BallName = "ball" }
+pub data Labels { home: Text = "home", away: Text = "away", ball: BallName = "ball" }
 
 pub type Frame {
   pub readonly number: FrameNumber,
@@ -31,16 +31,16 @@ pub type Tracking {
 }
   claim every number, frame in @frames { frame.number == number }
 
-pub fn TeamNames.is_ball(self, name: Str) -> Bool { name.equals_no_case_ascii(@ball) }
+pub fn Labels.is_ball(self, name: Str) -> Bool { name.equals_no_case_ascii(@ball) }
 
-pub fn TeamNames.team_of(self, id: Str, name: Str) -> Team {
+pub fn Labels.team_of(self, id: Str, name: Str) -> Team {
   claim if name.is_empty() { fails }
 
   if name.is_empty() { fail Problem.no_team(id) }
   @find(name)
 }
 
-pub fn TeamNames.find(self, name: Str) -> Team {
+pub fn Labels.find(self, name: Str) -> Team {
   claim succeeds == (name.equals_no_case_ascii(@home) or name.equals_no_case_ascii(@away))
 
   if name.equals_no_case_ascii(@home) { return :home }
@@ -67,7 +67,7 @@ pub fn Frame.is_short(self) -> Bool {
 
 pub fn Tracking.new() -> Tracking { Tracking {} }
 
-pub spec fn Tracking.has(self, number: FrameNumber, id: Str) -> Bool {
+pub spec fn Tracking.has_id(self, number: FrameNumber, id: Str) -> Bool {
   @first_lines.get(number) is some(lines) and lines.has(id)
 }
 
@@ -92,12 +92,12 @@ pub spec fn Tracking.home_direction(self, number: FrameNumber) -> Direction? {
 }
 
 pub fn Tracking.add_id(edit self, number: FrameNumber, id: Str, line: Size) {
-  claim fails == (id.is_empty() or (old self).has(number, id))
+  claim fails == (id.is_empty() or (old self).has_id(number, id))
 
   // No id is forgotten, and none appears from nowhere.
   claim every other_number: FrameNumber, other_id: Text {
-    @has(other_number, other_id)
-      == ((old self).has(other_number, other_id)
+    @has_id(other_number, other_id)
+      == ((old self).has_id(other_number, other_id)
         or (other_number == number and other_id == id and succeeds))
   }
 

@@ -25,9 +25,9 @@ test "a player needs an id" {
 }
 
 test "a player's team has to be one of the two" {
-  names = TeamNames { home: "Leeds", away: "Hull" }
-  expect names.team_of("9", "LEEDS") == :home
-  expect names.team_of("9", "Hull") == :away
-  expect names.team_of("9", "") fails :no_team("9")
-  expect names.team_of("9", "home") fails :unknown_team("home", "Leeds", "Hull")
+  labels = Labels { home: "Leeds", away: "Hull" }
+  expect labels.team_of("9", "LEEDS") == :home
+  expect labels.team_of("9", "Hull") == :away
+  expect labels.team_of("9", "") fails :no_team("9")
+  expect labels.team_of("9", "home") fails :unknown_team("home", "Leeds", "Hull")
 }

@@ -1,6 +1,6 @@
 // Reads tracking frames from CSV, which has a header and then a row for each player in each frame,
 // and perhaps one for its ball.
-part tracking_rows
+part tracking_csv_spec
 
 import csv
 import ./attack { Direction }
@@ -9,7 +9,7 @@ import ./pitch { Ground, Vector }
 import ./players { Component, Coordinate, Player, Team }
 import ./problems { BadLine, Problem }
 import ./sheet
-import ./tracking { Frame, FrameNumber, TeamNames, Tracking, differ }
+import ./tracking { Frame, FrameNumber, Labels, Tracking, differ }
 
 const required_columns: List<Text> = ["frame", "id", "team", "x", "y", "vx", "vy"]
 const optional_columns: List<Text> = ["attacking", "home_direction"]
@@ -33,28 +33,28 @@ pub fn decode(file: [u8]) -> Str {
 
 // Returns the frames in order, or fails with all the bad lines. A broken quote or line ending
 // ends the search for them, since it's unclear where the next row begins.
-pub fn read(text: Str, names: TeamNames, ground: Ground) -> List<Frame> {
+pub fn read(text: Str, labels: Labels, ground: Ground) -> List<Frame> {
   spec file = rows_in(to_strict_csv(text))
 
   // A good file is always accepted, and no other is.
   spec is_whole = is_table(to_strict_csv(text))
-  claim succeeds == (is_whole and every at in 0..file.size { is_good(file, at, names, ground) })
+  claim succeeds == (is_whole and every at in 0..file.size { is_good(file, at, labels, ground) })
 
   // One row with no team, or one that repeats an id or the ball, is enough to refuse the file, and
   // is listed.
   claim every row in file {
-    if not is_ball_row(row, names) and team_in(row, "team", names) is none {
+    if not is_ball_row(row, labels) and team_in(row, "team", labels) is none {
       fails Rejected(rejected) and lists(rejected.lines, row)
     }
   }
 
   claim every at, row in file {
-    if is_repeat(file, at, names) { fails Rejected(rejected) and lists(rejected.lines, row) }
+    if is_repeat(file, at, labels) { fails Rejected(rejected) and lists(rejected.lines, row) }
   }
 
   // So is one whose player is beyond the run-off, or above the speed limit.
   claim every row in file {
-    if not is_ball_row(row, names) and not (stands_on(row, ground) and keeps_limit(row, ground)) {
+    if not is_ball_row(row, labels) and not (stands_on(row, ground) and keeps_limit(row, ground)) {
       fails Rejected(rejected) and lists(rejected.lines, row)
     }
   }
@@ -79,7 +79,7 @@ pub fn read(text: Str, names: TeamNames, ground: Ground) -> List<Frame> {
   // The frames are just those that the rows name, in order, and each holds just its rows' players.
   claim if succeeds {
     every at, frame in result {
-      identical(frame.players, players_in(file, frame.number, names))
+      identical(frame.players, players_in(file, frame.number, labels))
         and (any row in file { frame_in(row) == frame.number })
         and every earlier in 0..at { result[earlier].number < frame.number }
     }
@@ -93,14 +93,14 @@ pub fn read(text: Str, names: TeamNames, ground: Ground) -> List<Frame> {
 
   // A frame's ball comes from its own ball row, and from no other.
   claim if succeeds {
-    every frame in result { is_ball_given(frame.ball, file, frame.number, names) }
+    every frame in result { is_ball_given(frame.ball, file, frame.number, labels) }
   }
 
   // A frame has an attacking team, or a direction, just if one of its rows gives that one.
   claim if succeeds {
     every frame in result {
       every team: Team {
-        (frame.attacking == team) == says_attacking(file, frame.number, team, names)
+        (frame.attacking == team) == says_attacking(file, frame.number, team, labels)
       }
     }
   }
@@ -121,22 +121,22 @@ pub fn read(text: Str, names: TeamNames, ground: Ground) -> List<Frame> {
     while rows.next() {
       invariant 0 <= done <= file.size and identical(rows_after(rows), file[done..])
       invariant every at in 0..done {
-        if not is_complete(file[at], names, ground) or is_repeat(file, at, names) {
+        if not is_complete(file[at], labels, ground) or is_repeat(file, at, labels) {
           lists(bad_lines, file[at])
         }
       }
 
-      invariant has_ids_of(tracking, file[..done], names)
-      invariant if bad_lines.is_empty() { has_players_of(tracking, file[..done], names) }
-      invariant if bad_lines.is_empty() { has_attacks_of(tracking, file[..done], names) }
-      invariant if bad_lines.is_empty() { has_balls_of(tracking, file[..done], names) }
+      invariant has_subjects_of(tracking, file[..done], labels)
+      invariant if bad_lines.is_empty() { has_players_of(tracking, file[..done], labels) }
+      invariant if bad_lines.is_empty() { has_attacks_of(tracking, file[..done], labels) }
+      invariant if bad_lines.is_empty() { has_balls_of(tracking, file[..done], labels) }
       invariant is_table(strict) == is_unbroken(rows)
-      invariant bad_lines.is_empty() == every at in 0..done { is_good(file, at, names, ground) }
+      invariant bad_lines.is_empty() == every at in 0..done { is_good(file, at, labels, ground) }
 
       prove done < file.size and identical(file[done], rows)
-      proof good_rows_fit(tracking, file, done, names, ground)
+      proof good_rows_fit(tracking, file, done, labels, ground)
       spec done += 1
-      add_row(edit tracking, rows, names, ground) catch problem {
+      add_row(edit tracking, rows, labels, ground) catch problem {
         bad_lines.push(BadLine { line: rows.line(), problem })
       }
     }
@@ -147,10 +147,10 @@ pub fn read(text: Str, names: TeamNames, ground: Ground) -> List<Frame> {
   }
 
   if not bad_lines.is_empty() { fail Rejected { lines: bad_lines } }
-  prove has_players_of(tracking, file, names) and has_attacks_of(tracking, file, names)
-  prove has_balls_of(tracking, file, names)
-  proof players_stand_where_rows_do(file, names, ground)
-  proof players_move_as_rows_do(file, names, ground)
+  prove has_players_of(tracking, file, labels) and has_attacks_of(tracking, file, labels)
+  prove has_balls_of(tracking, file, labels)
+  proof players_stand_where_rows_do(file, labels, ground)
+  proof players_move_as_rows_do(file, labels, ground)
   tracking.into_frames()
 }
 
@@ -183,18 +183,19 @@ fn rows_of(text: Str) -> sheet.Reader {
   rows
 }
 
-fn add_row(edit tracking: Tracking, row: sheet.Reader, names: TeamNames, ground: Ground) {
+fn add_row(edit tracking: Tracking, row: sheet.Reader, labels: Labels, ground: Ground) {
   claim if text_in(row, "team").is_empty() { fails }
-  claim succeeds == fits(old tracking, row, names, ground)
+  claim succeeds == fits(old tracking, row, labels, ground)
 
   claim every number: FrameNumber, id: Text {
-    tracking.has(number, id)
-      == ((old tracking).has(number, id) or (not id.is_empty() and has_id(row, number, id, names)))
+    tracking.has_id(number, id)
+      == ((old tracking).has_id(number, id)
+        or (not id.is_empty() and has_id(row, number, id, labels)))
   }
 
   claim every number: FrameNumber {
     tracking.has_ball_line(number)
-      == ((old tracking).has_ball_line(number) or is_ball_of(row, number, names))
+      == ((old tracking).has_ball_line(number) or is_ball_of(row, number, labels))
   }
 
   claim if succeeds {
@@ -207,7 +208,7 @@ fn add_row(edit tracking: Tracking, row: sheet.Reader, names: TeamNames, ground:
     every number: FrameNumber {
       identical(
         tracking.ball(number),
-        if is_ball_of(row, number, names) { ball_in(row) } else { (old tracking).ball(number) },
+        if is_ball_of(row, number, labels) { ball_in(row) } else { (old tracking).ball(number) },
       )
     }
   }
@@ -216,7 +217,7 @@ fn add_row(edit tracking: Tracking, row: sheet.Reader, names: TeamNames, ground:
     every number: FrameNumber {
       identical(
         tracking.lineup(number),
-        (old tracking).lineup(number) + players_in([row], number, names),
+        (old tracking).lineup(number) + players_in([row], number, labels),
       )
     }
   }
@@ -225,7 +226,7 @@ fn add_row(edit tracking: Tracking, row: sheet.Reader, names: TeamNames, ground:
     every number: FrameNumber, team: Team {
       (tracking.attacking(number) == team)
         == ((old tracking).attacking(number) == team
-          or (frame_in(row) == number and team_in(row, "attacking", names) == team))
+          or (frame_in(row) == number and team_in(row, "attacking", labels) == team))
     }
   }
 
@@ -239,25 +240,25 @@ fn add_row(edit tracking: Tracking, row: sheet.Reader, names: TeamNames, ground:
 
   // The row is noted before it's read, so that a repeat is found even if the rest of it is bad.
   // A stray quote is named before any other fault, since it may be the cause.
-  number = note_row(edit tracking, row, names) catch problem {
+  number = note_row(edit tracking, row, labels) catch problem {
     fail if row.has_stray_quote() { Problem.stray_quote } else { problem }
   }
 
   if row.has_stray_quote() { fail Problem.stray_quote }
-  if names.is_ball(cell(row, "team")) {
+  if labels.is_ball(cell(row, "team")) {
     tracking.set_ball(number, read_ball(row))
   } else {
-    tracking.add_player(number, read_player(row, names, ground))
+    tracking.add_player(number, read_player(row, labels, ground))
   }
 
-  tracking.set_attack(number, attacking(row, names), home_direction(row))
+  tracking.set_attack(number, attacking(row, labels), home_direction(row))
 }
 
 // Notes that the row's player or ball appears in its frame, and returns the frame's number.
-fn note_row(edit tracking: Tracking, row: sheet.Reader, names: TeamNames) -> FrameNumber {
+fn note_row(edit tracking: Tracking, row: sheet.Reader, labels: Labels) -> FrameNumber {
   if not row.fits_header() { fail Problem.bad_csv(:wrong_cell_count) }
   number = frame_number(cell(row, "frame"))
-  if names.is_ball(cell(row, "team")) {
+  if labels.is_ball(cell(row, "team")) {
     tracking.add_ball_line(number, row.line())
   } else {
     tracking.add_id(number, cell(row, "id"), row.line())
@@ -266,14 +267,14 @@ fn note_row(edit tracking: Tracking, row: sheet.Reader, names: TeamNames) -> Fra
   number
 }
 
-fn read_player(row: sheet.Reader, names: TeamNames, ground: Ground) -> Player {
-  proved require not is_ball_row(row, names)
+fn read_player(row: sheet.Reader, labels: Labels, ground: Ground) -> Player {
+  proved require not is_ball_row(row, labels)
   claim succeeds
-    == (player_in(row, names) is not none and stands_on(row, ground) and keeps_limit(row, ground))
-  claim if succeeds { identical(player_in(row, names), some(result)) }
+    == (player_in(row, labels) is not none and stands_on(row, ground) and keeps_limit(row, ground))
+  claim if succeeds { identical(player_in(row, labels), some(result)) }
 
   id = cell(row, "id")
-  team = names.team_of(id, cell(row, "team"))
+  team = labels.team_of(id, cell(row, "team"))
   (x, y) = (float(row, "x"), float(row, "y"))
   (vx, vy) = (float(row, "vx"), float(row, "vy"))
   if not ground.contains(Vector { x, y }) {
@@ -309,11 +310,11 @@ fn frame_number(text: Str) -> FrameNumber {
 
 fn float(row: sheet.Reader, column: Str) -> F64 {
   text = cell(row, column)
-  text.to_float() else fail Problem.bad_component(column, text)
+  text.to_float() else fail Problem.bad_number(column, text)
 }
 
 fn ball_coordinate(row: sheet.Reader, column: Str) -> BallCoordinate {
-  BallCoordinate.of(float(row, column)) else fail Problem.bad_component(column, cell(row, column))
+  BallCoordinate.of(float(row, column)) else fail Problem.bad_number(column, cell(row, column))
 }
 
 // Returns none if the cell is blank, or there's no such column.
@@ -324,8 +325,8 @@ fn optional_cell(row: sheet.Reader, column: Str) -> Str? {
   if text.is_empty() { none } else { text }
 }
 
-fn attacking(row: sheet.Reader, names: TeamNames) -> Team? {
-  names.find(try optional_cell(row, "attacking"))
+fn attacking(row: sheet.Reader, labels: Labels) -> Team? {
+  labels.find(try optional_cell(row, "attacking"))
 }
 
 fn home_direction(row: sheet.Reader) -> Direction? {

@@ -17,7 +17,7 @@ const widest = Ground {
 }
 
 fn complaints(text: Str, ground: Ground = usual) -> List<Text> {
-  _ = read(text, TeamNames {}, ground) catch rejected {
+  _ = read(text, Labels {}, ground) catch rejected {
     return rejected.lines.map(bad => bad.message())
   }
 
@@ -26,7 +26,7 @@ fn complaints(text: Str, ground: Ground = usual) -> List<Text> {
 
 test "columns are found by name, whatever their order, case and spacing" {
   text = "\u{feff}VY, vx ,Y,X,note,Team,Id,Frame\r\n4,-3, 2.5 ,1e1,\"a, b\", Away ,9,7\r\n\r\n"
-  frames = read(text, TeamNames {}, usual)
+  frames = read(text, Labels {}, usual)
   expect frames.map(frame => frame.number) == [7]
   expect frames[0].players == [Player { team: :away, x: 10.0, y: 2.5, vx: -3.0, vy: 4.0 }]
 }
@@ -41,7 +41,7 @@ test "players read back as they were written" (drawn: List<Player>) {
 
   var text = header
   for id, p in players { text.add("1,{id},{p.team.name},{p.x},{p.y},{p.vx},{p.vy}\n") }
-  expect read(text, TeamNames {}, widest).flat_map(frame => frame.players) == players
+  expect read(text, Labels {}, widest).flat_map(frame => frame.players) == players
 }
 
 test "every bad line is named" {
@@ -102,7 +102,7 @@ test "any line of a frame may describe its attack" {
     """
 
   fallback = Attack { team: :home, home_direction: :right }
-  expect read(attack_header + rows, TeamNames {}, usual).map(frame => frame.attack(fallback)) == [
+  expect read(attack_header + rows, Labels {}, usual).map(frame => frame.attack(fallback)) == [
     Attack { team: :away, home_direction: :left },
     Attack { team: :home, home_direction: :left },
     fallback,
@@ -136,7 +136,7 @@ test "just the lines with a repeated id or no team are rejected" (rows: List<(Fe
     seen.push((frame, id))
   }
 
-  frames = read(text, TeamNames {}, usual) catch rejected {
+  frames = read(text, Labels {}, usual) catch rejected {
     expect rejected.lines.map(bad => bad.line) == expected
     return
   }
@@ -192,8 +192,7 @@ test "a repeated id is listed even if its first row is bad too" {
 }
 
 test "a blank cell doesn't undo what an earlier line said of the attack" {
-  frames =
-    read(attack_header + "1,4,away,0,0,0,0,away,left\n1,9,home,0,0,0,0,,", TeamNames {}, usual)
+  frames = read(attack_header + "1,4,away,0,0,0,0,away,left\n1,9,home,0,0,0,0,,", Labels {}, usual)
   expect frames[0].attack(Attack { team: :home, home_direction: :right })
     == Attack { team: :away, home_direction: :left }
 }
@@ -201,7 +200,7 @@ test "a blank cell doesn't undo what an earlier line said of the attack" {
 test "positions and velocities may be a million from 0" {
   expect read(
     header + "0,9,home,1000000,-1000000,-1e6,0\n0,4,away,0,0,0,1e6",
-    TeamNames {},
+    Labels {},
     widest,
   )[0].players
     == [
@@ -247,7 +246,7 @@ test "no other column changes what's read, wherever it is and whatever it holds"
 
   text =
     columns.map(column => column.0).join(",") + "\n" + columns.map(column => column.1).join(",")
-  frames = read(text, TeamNames {}, usual)
+  frames = read(text, Labels {}, usual)
   expect frames.map(frame => (frame.number, frame.attacking, frame.home_direction))
     == [(7, some(Team.away), some(Direction.left))]
   expect frames[0].players == [Player { team: :away, x: 1.0, y: 2.0, vx: 3.0, vy: 4.0 }]
@@ -300,7 +299,7 @@ test "no bad line hides another, and no good line is listed" (rows: List<(Few, F
     if ending.fits_header { seen.push((frame, id)) }
   }
 
-  _ = read(text, TeamNames {}, usual) catch rejected {
+  _ = read(text, Labels {}, usual) catch rejected {
     expect rejected.lines.map(bad => bad.line) == expected
     return
   }
@@ -351,7 +350,7 @@ test "the ball isn't a player, its id and velocity are ignored, and it never car
     4,,Ball, , ,NaN,NaN
     """
 
-  frames = read(header + rows, TeamNames {}, usual)
+  frames = read(header + rows, Labels {}, usual)
   expect frames.map(frame => (frame.number, frame.players.size)) == [(1, 1), (2, 1), (3, 1), (4, 0)]
   expect frames.map(frame => frame.ball)
     == [some(Ball { x: 12.0, y: -4.0 }), none, some(Ball { x: 1e6, y: -1e6 }), none]
@@ -375,7 +374,7 @@ test "a frame's second ball is a bad line, even if either is blank or bad" {
 
 test "a ball's row may give the attack, even if the ball was lost" {
   place = each("1,2", ",")
-  frames = read("{attack_header}1,,ball,{place},,,away,left", TeamNames {}, usual)
+  frames = read("{attack_header}1,,ball,{place},,,away,left", Labels {}, usual)
   expect frames[0].attacking == :away and frames[0].home_direction == :left
 }
 
@@ -427,7 +426,7 @@ test "the direction comes from the one column that spells its name, in any known
   if known.size > 1 {
     expect complaints(text) == ["line 1: there's more than one column called 'home_direction'"]
   } else {
-    expect read(text, TeamNames {}, usual)[0].home_direction == known.first()?.direction
+    expect read(text, Labels {}, usual)[0].home_direction == known.first()?.direction
   }
 }
 
@@ -465,7 +464,7 @@ test "ditto marks never lose a player from a file that's accepted, unless they w
 ) {
   marks = dittos.map(((line, is_first)) => Ditto { line, column: if is_first { 0 } else { 8 } })
   text = with_dittos(marks, each("\n", "\r\n"))
-  frames = read(text, TeamNames {}, usual) catch _ { return }
+  frames = read(text, Labels {}, usual) catch _ { return }
   expect frames.sum(frame => frame.players.size) == 4 or csv.rows(text, ',')[0].size > 9
 }
 
@@ -473,7 +472,7 @@ test "ditto marks that join a line to the header raise a row's worth of commas" 
   // The header has 25 columns and there's no row, or it has 17 and the rest make one row.
   (line, players) = each((1, 0), (2, 1))
   dittos = [(0, 8), (1, 0), (line, 8), (4, 0)].map(((at, column)) => Ditto { line: at, column })
-  frames = read(with_dittos(dittos, "\n"), TeamNames {}, usual)
+  frames = read(with_dittos(dittos, "\n"), Labels {}, usual)
   expect frames.sum(frame => frame.players.size) == players
 }
 

@@ -35,15 +35,15 @@ spec fn frame_in(row: sheet.Reader) -> FrameNumber? {
   FrameNumber.of(try text_in(row, "frame").to_int())
 }
 
-spec fn team_in(row: sheet.Reader, column: Str, names: TeamNames) -> Team? {
+spec fn team_in(row: sheet.Reader, column: Str, labels: Labels) -> Team? {
   name = text_in(row, column)
   if name.is_empty() { return none }
-  if name.equals_no_case_ascii(names.home) { return :home }
-  if name.equals_no_case_ascii(names.away) { :away } else { none }
+  if name.equals_no_case_ascii(labels.home) { return :home }
+  if name.equals_no_case_ascii(labels.away) { :away } else { none }
 }
 
-spec fn is_ball_row(row: sheet.Reader, names: TeamNames) -> Bool {
-  text_in(row, "team").equals_no_case_ascii(names.ball)
+spec fn is_ball_row(row: sheet.Reader, labels: Labels) -> Bool {
+  text_in(row, "team").equals_no_case_ascii(labels.ball)
 }
 
 spec fn float_in(row: sheet.Reader, column: Str) -> F64? { text_in(row, column).to_float() }
@@ -60,10 +60,10 @@ spec fn keeps_limit(row: sheet.Reader, ground: Ground) -> Bool {
     and ground.allows(Vector { x, y })
 }
 
-spec fn player_in(row: sheet.Reader, names: TeamNames) -> Player? {
-  if is_ball_row(row, names) { return none }
+spec fn player_in(row: sheet.Reader, labels: Labels) -> Player? {
+  if is_ball_row(row, labels) { return none }
   Player {
-    team: try team_in(row, "team", names),
+    team: try team_in(row, "team", labels),
     x: try Coordinate.of(try float_in(row, "x")),
     y: try Coordinate.of(try float_in(row, "y")),
     vx: try Component.of(try float_in(row, "vx")),
@@ -86,37 +86,37 @@ spec fn ball_in(row: sheet.Reader) -> Ball? {
 // Whether a row has no stray quote, and has a frame and the rest of what it needs. For the ball,
 // that's a position or two blanks. For a player, it's an id, a team, a position on the ground and a
 // velocity within its limit.
-spec fn is_complete(row: sheet.Reader, names: TeamNames, ground: Ground) -> Bool {
+spec fn is_complete(row: sheet.Reader, labels: Labels, ground: Ground) -> Bool {
   not row.has_stray_quote()
     and frame_in(row) is not none
-    and if is_ball_row(row, names) {
+    and if is_ball_row(row, labels) {
       is_lost(row) or ball_in(row) is not none
     } else {
       not text_in(row, "id").is_empty()
-        and player_in(row, names) is not none
+        and player_in(row, labels) is not none
         and stands_on(row, ground)
         and keeps_limit(row, ground)
     }
 }
 
-spec fn has_id(row: sheet.Reader, number: FrameNumber, id: Str, names: TeamNames) -> Bool {
-  frame_in(row) == number and not is_ball_row(row, names) and text_in(row, "id") == id
+spec fn has_id(row: sheet.Reader, number: FrameNumber, id: Str, labels: Labels) -> Bool {
+  frame_in(row) == number and not is_ball_row(row, labels) and text_in(row, "id") == id
 }
 
-spec fn is_ball_of(row: sheet.Reader, number: FrameNumber, names: TeamNames) -> Bool {
-  frame_in(row) == number and is_ball_row(row, names)
+spec fn is_ball_of(row: sheet.Reader, number: FrameNumber, labels: Labels) -> Bool {
+  frame_in(row) == number and is_ball_row(row, labels)
 }
 
 // Whether two rows are of one frame, and are both the ball's or both one player's.
-spec fn is_same_subject(first: sheet.Reader, second: sheet.Reader, names: TeamNames) -> Bool {
+spec fn is_same_subject(first: sheet.Reader, second: sheet.Reader, labels: Labels) -> Bool {
   frame_in(first) == frame_in(second)
-    and is_ball_row(first, names) == is_ball_row(second, names)
-    and (is_ball_row(first, names) or text_in(first, "id") == text_in(second, "id"))
+    and is_ball_row(first, labels) == is_ball_row(second, labels)
+    and (is_ball_row(first, labels) or text_in(first, "id") == text_in(second, "id"))
 }
 
 // Whether a row above this one has the same subject, however bad the rest of either row is.
-spec fn is_repeat(rows: [sheet.Reader], at: Int, names: TeamNames) -> Bool {
-  0 <= at < rows.size and any above in 0..at { is_same_subject(rows[above], rows[at], names) }
+spec fn is_repeat(rows: [sheet.Reader], at: Int, labels: Labels) -> Bool {
+  0 <= at < rows.size and any above in 0..at { is_same_subject(rows[above], rows[at], labels) }
 }
 
 // Whether a row's line is among the bad ones.
@@ -125,9 +125,9 @@ spec fn lists(bad_lines: [BadLine], row: sheet.Reader) -> Bool {
 }
 
 // The players of a frame's rows, in the file's order.
-spec fn players_in(rows: [sheet.Reader], number: FrameNumber, names: TeamNames) -> [Player] {
+spec fn players_in(rows: [sheet.Reader], number: FrameNumber, labels: Labels) -> [Player] {
   rows.flat_map(row => {
-    if frame_in(row) == number and player_in(row, names) is some(player) { [player] } else { [] }
+    if frame_in(row) == number and player_in(row, labels) is some(player) { [player] } else { [] }
   })
 }
 
@@ -136,10 +136,10 @@ spec fn is_ball_given(
   ball: Ball?,
   rows: [sheet.Reader],
   number: FrameNumber,
-  names: TeamNames,
+  labels: Labels,
 ) -> Bool {
-  (ball is none or any row in rows { is_ball_of(row, number, names) }) and every row in rows {
-    not is_ball_of(row, number, names) or identical(ball, ball_in(row))
+  (ball is none or any row in rows { is_ball_of(row, number, labels) }) and every row in rows {
+    not is_ball_of(row, number, labels) or identical(ball, ball_in(row))
   }
 }
 
@@ -151,10 +151,10 @@ spec fn says_attacking(
   rows: [sheet.Reader],
   number: FrameNumber,
   team: Team,
-  names: TeamNames,
+  labels: Labels,
 ) -> Bool {
   any row in rows {
-    frame_in(row) == number and team_in(row, "attacking", names) == team
+    frame_in(row) == number and team_in(row, "attacking", labels) == team
   }
 }
 
@@ -163,19 +163,19 @@ spec fn says_direction(rows: [sheet.Reader], number: FrameNumber, direction: Dir
 }
 
 // These four say that what's been gathered so far is just what the rows say.
-spec fn has_ids_of(tracking: Tracking, rows: [sheet.Reader], names: TeamNames) -> Bool {
+spec fn has_subjects_of(tracking: Tracking, rows: [sheet.Reader], labels: Labels) -> Bool {
   (every number: FrameNumber, id: Text {
-    tracking.has(number, id)
-      == (not id.is_empty() and any row in rows { has_id(row, number, id, names) })
+    tracking.has_id(number, id)
+      == (not id.is_empty() and any row in rows { has_id(row, number, id, labels) })
   })
     and every number: FrameNumber {
-      tracking.has_ball_line(number) == any row in rows { is_ball_of(row, number, names) }
+      tracking.has_ball_line(number) == any row in rows { is_ball_of(row, number, labels) }
     }
 }
 
-spec fn has_players_of(tracking: Tracking, rows: [sheet.Reader], names: TeamNames) -> Bool {
+spec fn has_players_of(tracking: Tracking, rows: [sheet.Reader], labels: Labels) -> Bool {
   (every number: FrameNumber {
-    identical(tracking.lineup(number), players_in(rows, number, names))
+    identical(tracking.lineup(number), players_in(rows, number, labels))
   })
     and (every row in rows { frame_in(row) is some(number) and tracking.has_frame(number) })
     and every number: FrameNumber {
@@ -183,13 +183,13 @@ spec fn has_players_of(tracking: Tracking, rows: [sheet.Reader], names: TeamName
     }
 }
 
-spec fn has_balls_of(tracking: Tracking, rows: [sheet.Reader], names: TeamNames) -> Bool {
-  every number: FrameNumber { is_ball_given(tracking.ball(number), rows, number, names) }
+spec fn has_balls_of(tracking: Tracking, rows: [sheet.Reader], labels: Labels) -> Bool {
+  every number: FrameNumber { is_ball_given(tracking.ball(number), rows, number, labels) }
 }
 
-spec fn has_attacks_of(tracking: Tracking, rows: [sheet.Reader], names: TeamNames) -> Bool {
+spec fn has_attacks_of(tracking: Tracking, rows: [sheet.Reader], labels: Labels) -> Bool {
   (every number: FrameNumber, team: Team {
-    (tracking.attacking(number) == team) == says_attacking(rows, number, team, names)
+    (tracking.attacking(number) == team) == says_attacking(rows, number, team, labels)
   })
     and every number: FrameNumber, direction: Direction {
       (tracking.home_direction(number) == direction) == says_direction(rows, number, direction)
@@ -212,39 +212,39 @@ fn is_at_end(reader: sheet.Reader) -> Bool {
 }
 
 // Whether each of a row's two optional cells is blank or can be understood.
-spec fn has_clear_attack(row: sheet.Reader, names: TeamNames) -> Bool {
-  (text_in(row, "attacking").is_empty() or team_in(row, "attacking", names) is not none)
+spec fn has_clear_attack(row: sheet.Reader, labels: Labels) -> Bool {
+  (text_in(row, "attacking").is_empty() or team_in(row, "attacking", labels) is not none)
     and (text_in(row, "home_direction").is_empty() or direction_in(row) is not none)
 }
 
-spec fn contradicts(first: sheet.Reader, second: sheet.Reader, names: TeamNames) -> Bool {
+spec fn contradicts(first: sheet.Reader, second: sheet.Reader, labels: Labels) -> Bool {
   frame_in(first) == frame_in(second)
-    and (differ(team_in(first, "attacking", names), team_in(second, "attacking", names))
+    and (differ(team_in(first, "attacking", labels), team_in(second, "attacking", labels))
       or differ(direction_in(first), direction_in(second)))
 }
 
 // Whether there's nothing wrong with a row, by itself or beside those above it.
-spec fn is_good(rows: [sheet.Reader], at: Int, names: TeamNames, ground: Ground) -> Bool {
+spec fn is_good(rows: [sheet.Reader], at: Int, labels: Labels, ground: Ground) -> Bool {
   0 <= at < rows.size
-    and is_complete(rows[at], names, ground)
-    and has_clear_attack(rows[at], names)
+    and is_complete(rows[at], labels, ground)
+    and has_clear_attack(rows[at], labels)
     and every above in 0..at {
-      not is_same_subject(rows[above], rows[at], names)
-        and not contradicts(rows[above], rows[at], names)
+      not is_same_subject(rows[above], rows[at], labels)
+        and not contradicts(rows[above], rows[at], labels)
     }
 }
 
 // Whether there's nothing wrong with a row, by itself or beside what's been gathered.
-spec fn fits(tracking: Tracking, row: sheet.Reader, names: TeamNames, ground: Ground) -> Bool {
-  is_complete(row, names, ground)
-    and has_clear_attack(row, names)
+spec fn fits(tracking: Tracking, row: sheet.Reader, labels: Labels, ground: Ground) -> Bool {
+  is_complete(row, labels, ground)
+    and has_clear_attack(row, labels)
     and frame_in(row) is some(number)
-    and not (if is_ball_row(row, names) {
+    and not (if is_ball_row(row, labels) {
       tracking.has_ball_line(number)
     } else {
-      tracking.has(number, text_in(row, "id"))
+      tracking.has_id(number, text_in(row, "id"))
     })
-    and not differ(tracking.attacking(number), team_in(row, "attacking", names))
+    and not differ(tracking.attacking(number), team_in(row, "attacking", labels))
     and not differ(tracking.home_direction(number), direction_in(row))
 }
 
@@ -253,29 +253,29 @@ proof fn good_rows_fit(
   tracking: Tracking,
   rows: [sheet.Reader],
   at: Int,
-  names: TeamNames,
+  labels: Labels,
   ground: Ground,
 ) {
-  require 0 <= at < rows.size, has_ids_of(tracking, rows[..at], names)
-  claim if is_repeat(rows, at, names) { not fits(tracking, rows[at], names, ground) }
-  claim if has_attacks_of(tracking, rows[..at], names) {
-    fits(tracking, rows[at], names, ground) == is_good(rows, at, names, ground)
+  require 0 <= at < rows.size, has_subjects_of(tracking, rows[..at], labels)
+  claim if is_repeat(rows, at, labels) { not fits(tracking, rows[at], labels, ground) }
+  claim if has_attacks_of(tracking, rows[..at], labels) {
+    fits(tracking, rows[at], labels, ground) == is_good(rows, at, labels, ground)
   }
 }
 
-proof fn players_stand_where_rows_do(rows: [sheet.Reader], names: TeamNames, ground: Ground) {
-  require every row in rows { is_ball_row(row, names) or stands_on(row, ground) }
+proof fn players_stand_where_rows_do(rows: [sheet.Reader], labels: Labels, ground: Ground) {
+  require every row in rows { is_ball_row(row, labels) or stands_on(row, ground) }
   claim every number: FrameNumber {
-    every player in players_in(rows, number, names) {
+    every player in players_in(rows, number, labels) {
       ground.contains(Vector { x: player.x, y: player.y })
     }
   }
 }
 
-proof fn players_move_as_rows_do(rows: [sheet.Reader], names: TeamNames, ground: Ground) {
-  require every row in rows { is_ball_row(row, names) or keeps_limit(row, ground) }
+proof fn players_move_as_rows_do(rows: [sheet.Reader], labels: Labels, ground: Ground) {
+  require every row in rows { is_ball_row(row, labels) or keeps_limit(row, ground) }
   claim every number: FrameNumber {
-    every player in players_in(rows, number, names) {
+    every player in players_in(rows, number, labels) {
       ground.allows(Vector { x: player.vx, y: player.vy })
     }
   }
