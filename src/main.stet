@@ -27,16 +27,16 @@ fn read_frames(options: Options) -> List<Frame> {
   }
 
   // The file is judged by the pitch, the run-off and the speed limit that the options give.
-  claim before tracking_csv.read(_, _, ground) {
-    ground.pitch.length == options.length
-      and ground.pitch.width == options.width
-      and ground.run_off == options.run_off
-      and ground.speed_limit == options.speed_limit
+  claim before tracking_csv.read(_, _, limits) {
+    limits.pitch.length == options.length
+      and limits.pitch.width == options.width
+      and limits.run_off == options.run_off
+      and limits.speed_limit == options.speed_limit
   }
 
   input = io.reader_or_stdin(options.tracking.path()).read_all()
   text = tracking_csv.decode(input)
-  frames = tracking_csv.read(text, options.labels(), options.ground())
+  frames = tracking_csv.read(text, options.labels(), options.limits())
   if frames.is_empty() { fail NoFrames {} }
   if options.frames is some(list) { list.check_matches(frames) }
   frames

@@ -8,7 +8,8 @@ import ./picture { Style }
 import ./players { Team }
 import ./view { PictureSize }
 import ./control { Model, ReactionTime, Sharpness, Speed }
-import ./pitch { CellCount, Grid, Ground, Pitch, RunOff, Side, SpeedLimit }
+import ./limits { Limits, RunOff, SpeedLimit }
+import ./pitch { CellCount, Grid, Pitch, Side }
 import ./shares { Threshold }
 import ./tracking { BallName, FrameNumber, Labels }
 
@@ -101,8 +102,8 @@ pub fn Options.pitch(self) -> Pitch { Pitch { length: @length, width: @width } }
 
 pub fn Options.grid(self) -> Grid { Grid { pitch: @pitch(), columns: @columns, rows: @rows } }
 
-pub fn Options.ground(self) -> Ground {
-  Ground { pitch: @pitch(), run_off: @run_off, speed_limit: @speed_limit }
+pub fn Options.limits(self) -> Limits {
+  Limits { pitch: @pitch(), run_off: @run_off, speed_limit: @speed_limit }
 }
 
 pub fn Options.labels(self) -> Labels { Labels { home: @home, away: @away, ball: @ball } }

@@ -146,19 +146,19 @@ fn draw_players(
   view: View,
   style: Style,
 ) {
-  crosses = offside.map(player => view.to_picture(player.position_after(0.0)))
+  crosses = offside.map(player => view.to_picture(player.place()))
   unit = max(style.thousandths(1), smallest_cross_unit)
   for center in crosses { canvas.cross(center, 11 * unit, 2.8 * unit, white) }
 
   for player in players {
-    tail = view.to_picture(player.position_after(0.0))
+    tail = view.to_picture(player.place())
     tip = view.to_picture(player.position_after(arrow_seconds))
     canvas.arrow(tail, tip, style.thousandths(2.1), style.thousandths(8), ink)
     canvas.arrow(tail, tip, style.thousandths(1.1), style.thousandths(8), white)
   }
 
   for player in players {
-    center = view.to_picture(player.position_after(0.0))
+    center = view.to_picture(player.place())
     canvas.disc(center, style.thousandths(9.5), ink)
     canvas.disc(center, style.thousandths(8.3), white)
     canvas.disc(center, style.thousandths(6.3), style.color_of(player.team))

@@ -1,5 +1,5 @@
 // The two teams, and a player's state at one moment.
-import ./pitch { Ground, Vector }
+import ./pitch { Vector }
 
 pub type Team = home | away
 
@@ -11,19 +11,11 @@ pub type Component = F64 where -1e6 <= it <= 1e6
 
 pub data Player { team: Team, x: Coordinate, y: Coordinate, vx: Component, vy: Component }
 
+pub fn Player.place(self) -> Vector { Vector { x: @x, y: @y } }
+
+pub fn Player.velocity(self) -> Vector { Vector { x: @vx, y: @vy } }
+
 // Where the player will be if they keep their velocity.
 pub fn Player.position_after(self, seconds: F64) -> Vector {
   Vector { x: @x + @vx * seconds, y: @y + @vy * seconds }
-}
-
-// Coordinate's range never keeps a player from a place that the run-off allows.
-pub proof fn any_place_on_the_ground_fits(ground: Ground, place: Vector) {
-  require ground.contains(place)
-  claim Coordinate.of(place.x) is not none and Coordinate.of(place.y) is not none
-}
-
-// Nor does Component's keep them from a velocity that the speed limit allows.
-pub proof fn any_allowed_velocity_fits(ground: Ground, velocity: Vector) {
-  require ground.allows(velocity)
-  claim Component.of(velocity.x) is not none and Component.of(velocity.y) is not none
 }

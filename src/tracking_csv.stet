@@ -5,7 +5,8 @@ part tracking_csv_spec
 import csv
 import ./attack { Direction }
 import ./ball { Ball, BallCoordinate }
-import ./pitch { Ground, Vector }
+import ./limits { Limits }
+import ./pitch { Vector }
 import ./players { Component, Coordinate, Player, Team }
 import ./problems { BadLine, Problem }
 import ./sheet
@@ -33,12 +34,12 @@ pub fn decode(file: [u8]) -> Str {
 
 // Returns the frames in order, or fails with all the bad lines. A broken quote or line ending
 // ends the search for them, since it's unclear where the next row begins.
-pub fn read(text: Str, labels: Labels, ground: Ground) -> List<Frame> {
+pub fn read(text: Str, labels: Labels, limits: Limits) -> List<Frame> {
   spec file = rows_in(to_strict_csv(text))
 
   // A good file is always accepted, and no other is.
   spec is_whole = is_table(to_strict_csv(text))
-  claim succeeds == (is_whole and every at in 0..file.size { is_good(file, at, labels, ground) })
+  claim succeeds == (is_whole and every at in 0..file.size { is_good(file, at, labels, limits) })
 
   // One row with no team, or one that repeats an id or the ball, is enough to refuse the file, and
   // is listed.
@@ -54,7 +55,7 @@ pub fn read(text: Str, labels: Labels, ground: Ground) -> List<Frame> {
 
   // So is one whose player is beyond the run-off, or above the speed limit.
   claim every row in file {
-    if not is_ball_row(row, labels) and not (stands_on(row, ground) and keeps_limit(row, ground)) {
+    if not is_ball_row(row, labels) and not has_allowed_player(row, labels, limits) {
       fails Rejected(rejected) and lists(rejected.lines, row)
     }
   }
@@ -66,13 +67,7 @@ pub fn read(text: Str, labels: Labels, ground: Ground) -> List<Frame> {
 
   claim if succeeds {
     every frame in result {
-      every player in frame.players { ground.contains(Vector { x: player.x, y: player.y }) }
-    }
-  }
-
-  claim if succeeds {
-    every frame in result {
-      every player in frame.players { ground.allows(Vector { x: player.vx, y: player.vy }) }
+      every player in frame.players { limits.allows_player(player) }
     }
   }
 
@@ -121,7 +116,7 @@ pub fn read(text: Str, labels: Labels, ground: Ground) -> List<Frame> {
     while rows.next() {
       invariant 0 <= done <= file.size and identical(rows_after(rows), file[done..])
       invariant every at in 0..done {
-        if not is_complete(file[at], labels, ground) or is_repeat(file, at, labels) {
+        if not is_complete(file[at], labels, limits) or is_repeat(file, at, labels) {
           lists(bad_lines, file[at])
         }
       }
@@ -131,12 +126,12 @@ pub fn read(text: Str, labels: Labels, ground: Ground) -> List<Frame> {
       invariant if bad_lines.is_empty() { has_attacks_of(tracking, file[..done], labels) }
       invariant if bad_lines.is_empty() { has_balls_of(tracking, file[..done], labels) }
       invariant is_table(strict) == is_unbroken(rows)
-      invariant bad_lines.is_empty() == every at in 0..done { is_good(file, at, labels, ground) }
+      invariant bad_lines.is_empty() == every at in 0..done { is_good(file, at, labels, limits) }
 
       prove done < file.size and identical(file[done], rows)
-      proof good_rows_fit(tracking, file, done, labels, ground)
+      proof good_rows_fit(tracking, file, done, labels, limits)
       spec done += 1
-      add_row(edit tracking, rows, labels, ground) catch problem {
+      add_row(edit tracking, rows, labels, limits) catch problem {
         bad_lines.push(BadLine { line: rows.line(), problem })
       }
     }
@@ -149,8 +144,7 @@ pub fn read(text: Str, labels: Labels, ground: Ground) -> List<Frame> {
   if not bad_lines.is_empty() { fail Rejected { lines: bad_lines } }
   prove has_players_of(tracking, file, labels) and has_attacks_of(tracking, file, labels)
   prove has_balls_of(tracking, file, labels)
-  proof players_stand_where_rows_do(file, labels, ground)
-  proof players_move_as_rows_do(file, labels, ground)
+  proof players_are_allowed_if_rows_are(file, labels, limits)
   tracking.into_frames()
 }
 
@@ -183,9 +177,9 @@ fn rows_of(text: Str) -> sheet.Reader {
   rows
 }
 
-fn add_row(edit tracking: Tracking, row: sheet.Reader, labels: Labels, ground: Ground) {
+fn add_row(edit tracking: Tracking, row: sheet.Reader, labels: Labels, limits: Limits) {
   claim if text_in(row, "team").is_empty() { fails }
-  claim succeeds == fits(old tracking, row, labels, ground)
+  claim succeeds == fits(old tracking, row, labels, limits)
 
   claim every number: FrameNumber, id: Text {
     tracking.has_id(number, id)
@@ -248,7 +242,7 @@ fn add_row(edit tracking: Tracking, row: sheet.Reader, labels: Labels, ground: G
   if labels.is_ball(cell(row, "team")) {
     tracking.set_ball(number, read_ball(row))
   } else {
-    tracking.add_player(number, read_player(row, labels, ground))
+    tracking.add_player(number, read_player(row, labels, limits))
   }
 
   tracking.set_attack(number, attacking(row, labels), home_direction(row))
@@ -267,21 +261,20 @@ fn note_row(edit tracking: Tracking, row: sheet.Reader, labels: Labels) -> Frame
   number
 }
 
-fn read_player(row: sheet.Reader, labels: Labels, ground: Ground) -> Player {
+fn read_player(row: sheet.Reader, labels: Labels, limits: Limits) -> Player {
   proved require not is_ball_row(row, labels)
-  claim succeeds
-    == (player_in(row, labels) is not none and stands_on(row, ground) and keeps_limit(row, ground))
+  claim succeeds == has_allowed_player(row, labels, limits)
   claim if succeeds { identical(player_in(row, labels), some(result)) }
 
   id = cell(row, "id")
   team = labels.team_of(id, cell(row, "team"))
   (x, y) = (float(row, "x"), float(row, "y"))
   (vx, vy) = (float(row, "vx"), float(row, "vy"))
-  if not ground.contains(Vector { x, y }) {
+  if not limits.allows_place(Vector { x, y }) {
     fail Problem.off_pitch(id, cell(row, "x"), cell(row, "y"))
   }
 
-  if not ground.allows(Vector { x: vx, y: vy }) {
+  if not limits.allows_velocity(Vector { x: vx, y: vy }) {
     fail Problem.too_fast(id, cell(row, "vx"), cell(row, "vy"))
   }
 

@@ -4,20 +4,20 @@ import ./players { Team }
 
 const header: Text = "frame,id,team,x,y,vx,vy\n"
 
-const usual = Ground {
+const usual = Limits {
   pitch: Pitch { length: 105.0, width: 68.0 },
   run_off: 10.0,
   speed_limit: 20.0,
 }
 
-const widest = Ground {
+const widest = Limits {
   pitch: Pitch { length: 1000.0, width: 1000.0 },
   run_off: 1e6,
   speed_limit: 1e6,
 }
 
-fn complaints(text: Str, ground: Ground = usual) -> List<Text> {
-  _ = read(text, Labels {}, ground) catch rejected {
+fn complaints(text: Str, limits: Limits = usual) -> List<Text> {
+  _ = read(text, Labels {}, limits) catch rejected {
     return rejected.lines.map(bad => bad.message())
   }
 

@@ -48,18 +48,6 @@ spec fn is_ball_row(row: sheet.Reader, labels: Labels) -> Bool {
 
 spec fn float_in(row: sheet.Reader, column: Str) -> F64? { text_in(row, column).to_float() }
 
-spec fn stands_on(row: sheet.Reader, ground: Ground) -> Bool {
-  float_in(row, "x") is some(x)
-    and float_in(row, "y") is some(y)
-    and ground.contains(Vector { x, y })
-}
-
-spec fn keeps_limit(row: sheet.Reader, ground: Ground) -> Bool {
-  float_in(row, "vx") is some(x)
-    and float_in(row, "vy") is some(y)
-    and ground.allows(Vector { x, y })
-}
-
 spec fn player_in(row: sheet.Reader, labels: Labels) -> Player? {
   if is_ball_row(row, labels) { return none }
   Player {
@@ -69,6 +57,10 @@ spec fn player_in(row: sheet.Reader, labels: Labels) -> Player? {
     vx: try Component.of(try float_in(row, "vx")),
     vy: try Component.of(try float_in(row, "vy")),
   }
+}
+
+spec fn has_allowed_player(row: sheet.Reader, labels: Labels, limits: Limits) -> Bool {
+  player_in(row, labels) is some(player) and limits.allows_player(player)
 }
 
 spec fn is_lost(row: sheet.Reader) -> Bool {
@@ -84,18 +76,15 @@ spec fn ball_in(row: sheet.Reader) -> Ball? {
 }
 
 // Whether a row has no stray quote, and has a frame and the rest of what it needs. For the ball,
-// that's a position or two blanks. For a player, it's an id, a team, a position on the ground and a
-// velocity within its limit.
-spec fn is_complete(row: sheet.Reader, labels: Labels, ground: Ground) -> Bool {
+// that's a position or two blanks. For a player, it's an id, a team, and a position and a
+// velocity that the limits allow.
+spec fn is_complete(row: sheet.Reader, labels: Labels, limits: Limits) -> Bool {
   not row.has_stray_quote()
     and frame_in(row) is not none
     and if is_ball_row(row, labels) {
       is_lost(row) or ball_in(row) is not none
     } else {
-      not text_in(row, "id").is_empty()
-        and player_in(row, labels) is not none
-        and stands_on(row, ground)
-        and keeps_limit(row, ground)
+      not text_in(row, "id").is_empty() and has_allowed_player(row, labels, limits)
     }
 }
 
@@ -224,9 +213,9 @@ spec fn contradicts(first: sheet.Reader, second: sheet.Reader, labels: Labels) -
 }
 
 // Whether there's nothing wrong with a row, by itself or beside those above it.
-spec fn is_good(rows: [sheet.Reader], at: Int, labels: Labels, ground: Ground) -> Bool {
+spec fn is_good(rows: [sheet.Reader], at: Int, labels: Labels, limits: Limits) -> Bool {
   0 <= at < rows.size
-    and is_complete(rows[at], labels, ground)
+    and is_complete(rows[at], labels, limits)
     and has_clear_attack(rows[at], labels)
     and every above in 0..at {
       not is_same_subject(rows[above], rows[at], labels)
@@ -235,8 +224,8 @@ spec fn is_good(rows: [sheet.Reader], at: Int, labels: Labels, ground: Ground) -
 }
 
 // Whether there's nothing wrong with a row, by itself or beside what's been gathered.
-spec fn fits(tracking: Tracking, row: sheet.Reader, labels: Labels, ground: Ground) -> Bool {
-  is_complete(row, labels, ground)
+spec fn fits(tracking: Tracking, row: sheet.Reader, labels: Labels, limits: Limits) -> Bool {
+  is_complete(row, labels, limits)
     and has_clear_attack(row, labels)
     and frame_in(row) is some(number)
     and not (if is_ball_row(row, labels) {
@@ -254,29 +243,21 @@ proof fn good_rows_fit(
   rows: [sheet.Reader],
   at: Int,
   labels: Labels,
-  ground: Ground,
+  limits: Limits,
 ) {
   require 0 <= at < rows.size, has_subjects_of(tracking, rows[..at], labels)
-  claim if is_repeat(rows, at, labels) { not fits(tracking, rows[at], labels, ground) }
+  claim if is_repeat(rows, at, labels) { not fits(tracking, rows[at], labels, limits) }
   claim if has_attacks_of(tracking, rows[..at], labels) {
-    fits(tracking, rows[at], labels, ground) == is_good(rows, at, labels, ground)
+    fits(tracking, rows[at], labels, limits) == is_good(rows, at, labels, limits)
   }
 }
 
-proof fn players_stand_where_rows_do(rows: [sheet.Reader], labels: Labels, ground: Ground) {
-  require every row in rows { is_ball_row(row, labels) or stands_on(row, ground) }
-  claim every number: FrameNumber {
-    every player in players_in(rows, number, labels) {
-      ground.contains(Vector { x: player.x, y: player.y })
-    }
+proof fn players_are_allowed_if_rows_are(rows: [sheet.Reader], labels: Labels, limits: Limits) {
+  require every row in rows {
+    is_ball_row(row, labels) or has_allowed_player(row, labels, limits)
   }
-}
 
-proof fn players_move_as_rows_do(rows: [sheet.Reader], labels: Labels, ground: Ground) {
-  require every row in rows { is_ball_row(row, labels) or keeps_limit(row, ground) }
   claim every number: FrameNumber {
-    every player in players_in(rows, number, labels) {
-      ground.allows(Vector { x: player.vx, y: player.vy })
-    }
+    every player in players_in(rows, number, labels) { limits.allows_player(player) }
   }
 }
