@@ -21,15 +21,20 @@ pub type Frame {
   pub readonly home_direction: Direction? = none,
 }
 
-// Lines may come in any order, so a frame can gain players until the input ends.
-pub type Tracking {
-  frames: Map<FrameNumber, Frame> = Map(),
-  // The line on which each id first appears in each frame, even if that line was rejected.
-  first_lines: Map<FrameNumber, Map<Text, Size>> = Map(),
-  // The same for each frame's ball row.
-  ball_lines: Map<FrameNumber, Size> = Map(),
+// Who a row is about. A frame has at most one row for each.
+pub type Subject = ball | player(id: Str)
+
+// A frame whose rows are still being read.
+pub type Draft {
+  pub readonly frame: Frame,
+  // The lines on which the ball and each id first appear, even if those lines were rejected.
+  ball_line: Size? = none,
+  id_lines: Map<Text, Size> = Map(),
 }
-  claim every number, frame in @frames { frame.number == number }
+
+// Lines may come in any order, so every frame is a draft until the input ends.
+pub type Tracking { drafts: Map<FrameNumber, Draft> = Map() }
+  claim every number, draft in @drafts { draft.frame.number == number }
 
 pub fn Labels.is_ball(self, name: Str) -> Bool { name.equals_no_case_ascii(@ball) }
 
@@ -65,97 +70,46 @@ pub fn Frame.is_short(self) -> Bool {
   home < full_team or away < full_team
 }
 
-pub fn Tracking.new() -> Tracking { Tracking {} }
+fn Draft.new(number: FrameNumber) -> Draft { Draft { frame: Frame { number } } }
 
-pub spec fn Tracking.has_id(self, number: FrameNumber, id: Str) -> Bool {
-  @first_lines.get(number) is some(lines) and lines.has(id)
+pub spec fn Draft.has_seen(self, subject: Subject) -> Bool {
+  match subject {
+    :ball => @ball_line is not none
+    :player(id) => @id_lines.has(id)
+  }
 }
 
-pub spec fn Tracking.has_ball_line(self, number: FrameNumber) -> Bool { @ball_lines.has(number) }
+// Notes that a subject appears on this line, or fails if it has appeared before.
+pub fn Draft.note(edit self, subject: Subject, line: Size) {
+  claim fails == (old self).has_seen(subject)
 
-pub spec fn Tracking.has_frame(self, number: FrameNumber) -> Bool { @frames.has(number) }
-
-pub spec fn Tracking.ball(self, number: FrameNumber) -> Ball? {
-  if @frames.get(number) is some(frame) { frame.ball } else { none }
-}
-
-pub spec fn Tracking.lineup(self, number: FrameNumber) -> [Player] {
-  if @frames.get(number) is some(frame) { frame.players } else { [] }
-}
-
-pub spec fn Tracking.attacking(self, number: FrameNumber) -> Team? {
-  if @frames.get(number) is some(frame) { frame.attacking } else { none }
-}
-
-pub spec fn Tracking.home_direction(self, number: FrameNumber) -> Direction? {
-  if @frames.get(number) is some(frame) { frame.home_direction } else { none }
-}
-
-pub fn Tracking.add_id(edit self, number: FrameNumber, id: Str, line: Size) {
-  claim fails == (id.is_empty() or (old self).has_id(number, id))
-
-  // No id is forgotten, and none appears from nowhere.
-  claim every other_number: FrameNumber, other_id: Text {
-    @has_id(other_number, other_id)
-      == ((old self).has_id(other_number, other_id)
-        or (other_number == number and other_id == id and succeeds))
+  // No subject is forgotten, and none appears from nowhere.
+  claim every other: Subject {
+    @has_seen(other) == (other == subject or (old self).has_seen(other))
   }
 
-  claim identical(@frames, old @frames) and identical(@ball_lines, old @ball_lines)
-
-  if id.is_empty() { fail Problem.no_id }
-  edit lines = @first_lines.get_or_insert(number, Map())
-  if lines.get(id) is some(first_line) { fail Problem.repeated_id(id, number, first_line) }
-  lines[id] = line
+  match subject {
+    :ball => {
+      if @ball_line is some(first) { fail Problem.second_ball(@frame.number, first) }
+      @ball_line = line
+    }
+    :player(id) => {
+      if @id_lines.get(id) is some(first) { fail Problem.repeated_id(id, @frame.number, first) }
+      @id_lines[id] = line
+    }
+  }
 }
 
-pub fn Tracking.add_player(edit self, number: FrameNumber, player: Player) {
-  // The player goes at the end of their own frame, and nothing else changes.
-  claim every other: FrameNumber {
-    before = (old self).lineup(other)
-    identical(@lineup(other), if other == number { before + [player] } else { before })
-  }
+pub fn Draft.add_player(edit self, player: Player) {
+  claim identical(@frame.players, old @frame.players + [player])
 
-  claim every other: FrameNumber {
-    @attacking(other) == (old self).attacking(other)
-      and @home_direction(other) == (old self).home_direction(other)
-      and identical(@ball(other), (old self).ball(other))
-      and @has_frame(other) == (other == number or (old self).has_frame(other))
-  }
-
-  claim identical(@first_lines, old @first_lines) and identical(@ball_lines, old @ball_lines)
-
-  @frames.get_or_insert(number, Frame { number }).players.push(player)
+  @frame.players.push(player)
 }
 
-pub fn Tracking.add_ball_line(edit self, number: FrameNumber, line: Size) {
-  claim fails == (old self).has_ball_line(number)
-  claim every other: FrameNumber {
-    @has_ball_line(other) == (other == number or (old self).has_ball_line(other))
-  }
+pub fn Draft.set_ball(edit self, ball: Ball?) {
+  claim identical(@frame.ball, ball)
 
-  claim identical(@frames, old @frames) and identical(@first_lines, old @first_lines)
-
-  if @ball_lines.get(number) is some(first_line) { fail Problem.second_ball(number, first_line) }
-  @ball_lines[number] = line
-}
-
-// Even a ball that the cameras lost makes a frame.
-pub fn Tracking.set_ball(edit self, number: FrameNumber, ball: Ball?) {
-  claim every other: FrameNumber {
-    identical(@ball(other), if other == number { ball } else { (old self).ball(other) })
-  }
-
-  claim every other: FrameNumber {
-    @attacking(other) == (old self).attacking(other)
-      and @home_direction(other) == (old self).home_direction(other)
-      and identical(@lineup(other), (old self).lineup(other))
-      and @has_frame(other) == (other == number or (old self).has_frame(other))
-  }
-
-  claim identical(@first_lines, old @first_lines) and identical(@ball_lines, old @ball_lines)
-
-  @frames.get_or_insert(number, Frame { number }).ball = ball
+  @frame.ball = ball
 }
 
 // Whether both are given, and aren't the same.
@@ -164,37 +118,20 @@ pub spec fn differ<T: Exact + Equal>(first: T?, second: T?) -> Bool {
 }
 
 // Any of a frame's lines may say who attacks and which way home plays, but they can't disagree.
-pub fn Tracking.set_attack(
-  edit self,
-  number: FrameNumber,
-  attacking: Team?,
-  home_direction: Direction?,
-) {
-  claim identical(@first_lines, old @first_lines) and identical(@ball_lines, old @ball_lines)
-  claim every other: FrameNumber {
-    identical(@lineup(other), (old self).lineup(other))
-      and identical(@ball(other), (old self).ball(other))
-      and @has_frame(other) == (old self).has_frame(other)
+pub fn Draft.set_attack(edit self, attacking: Team?, home_direction: Direction?) {
+  spec was = old @frame
+  claim fails == (differ(was.attacking, attacking) or differ(was.home_direction, home_direction))
+  claim if succeeds {
+    @frame.attacking == (attacking else was.attacking)
+      and @frame.home_direction == (home_direction else was.home_direction)
+  } else {
+    identical(@frame, was)
   }
 
-  spec was_attacking = (old self).attacking(number)
-  spec was_direction = (old self).home_direction(number)
-  claim fails == (differ(was_attacking, attacking) or differ(was_direction, home_direction))
-
-  claim every other: FrameNumber {
-    if succeeds and other == number {
-      @attacking(other) == (attacking else was_attacking)
-        and @home_direction(other) == (home_direction else was_direction)
-    } else {
-      @attacking(other) == (old self).attacking(other)
-        and @home_direction(other) == (old self).home_direction(other)
-    }
-  }
-
-  edit frame = @frames.get(number) else panic("a line's player or ball is added first")
-  if disagree(frame.attacking, attacking) { fail Problem.contradiction("attacking", number) }
+  edit frame = @frame
+  if disagree(frame.attacking, attacking) { fail Problem.contradiction("attacking", frame.number) }
   if disagree(frame.home_direction, home_direction) {
-    fail Problem.contradiction("home_direction", number)
+    fail Problem.contradiction("home_direction", frame.number)
   }
 
   frame.attacking = frame.attacking else attacking
@@ -205,6 +142,24 @@ fn disagree<T: Equal>(first: T?, second: T?) -> Bool {
   first is not none and second is not none and first != second
 }
 
+pub fn Tracking.new() -> Tracking { Tracking {} }
+
+// The draft of a frame, which is started if no row has named it yet.
+pub fn Tracking.draft(edit self, number: FrameNumber) -> edit Draft {
+  @drafts.get_or_insert(number, Draft.new(number))
+}
+
+pub spec fn Tracking.has_frame(self, number: FrameNumber) -> Bool { @drafts.has(number) }
+
+pub spec fn Tracking.has_seen(self, number: FrameNumber, subject: Subject) -> Bool {
+  @drafts.get(number) is some(draft) and draft.has_seen(subject)
+}
+
+// A frame as it stands, which is empty if no row has named it.
+pub spec fn Tracking.frame(self, number: FrameNumber) -> Frame {
+  if @drafts.get(number) is some(draft) { draft.frame } else { Frame { number } }
+}
+
 pub fn Tracking.into_frames(take self) -> List<Frame> {
   // Each frame comes out once, in order and as it was.
   claim every later in 0..result.size {
@@ -212,11 +167,7 @@ pub fn Tracking.into_frames(take self) -> List<Frame> {
   }
 
   claim every frame in result {
-    identical(frame.players, @lineup(frame.number))
-      and identical(frame.ball, @ball(frame.number))
-      and @has_frame(frame.number)
-      and frame.attacking == @attacking(frame.number)
-      and frame.home_direction == @home_direction(frame.number)
+    @has_frame(frame.number) and identical(frame, @frame(frame.number))
   }
 
   claim every number: FrameNumber {
@@ -224,7 +175,7 @@ pub fn Tracking.into_frames(take self) -> List<Frame> {
   }
 
   var frames = List<Frame>()
-  for _, frame in take @frames { frames.push(frame) }
+  for _, draft in take @drafts { frames.push(take draft.frame) }
   frames.sort_by(frame => frame.number)
   frames
 }

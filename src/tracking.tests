@@ -2,9 +2,9 @@ import ./samples { standing }
 
 test "players gather into frames, which come out in order" {
   var tracking = Tracking.new()
-  tracking.add_player(10, standing(:home, 1.0, 0.0))
-  tracking.add_player(9, standing(:home, 2.0, 0.0))
-  tracking.add_player(10, standing(:away, 3.0, 0.0))
+  tracking.draft(10).add_player(standing(:home, 1.0, 0.0))
+  tracking.draft(9).add_player(standing(:home, 2.0, 0.0))
+  tracking.draft(10).add_player(standing(:away, 3.0, 0.0))
 
   frames = tracking.into_frames()
   expect frames.map(frame => frame.number) == [9, 10]
@@ -14,14 +14,9 @@ test "players gather into frames, which come out in order" {
 
 test "an id can't appear twice in a frame, but can in another" {
   var tracking = Tracking.new()
-  tracking.add_id(1, "9", 2)
-  tracking.add_id(2, "9", 3)
-  expect tracking.add_id(1, "9", 5) fails :repeated_id("9", 1, 2)
-}
-
-test "a player needs an id" {
-  var tracking = Tracking.new()
-  expect tracking.add_id(1, "", 2) fails :no_id
+  tracking.draft(1).note(:player("9"), 2)
+  tracking.draft(2).note(:player("9"), 3)
+  expect tracking.draft(1).note(:player("9"), 5) fails :repeated_id("9", 1, 2)
 }
 
 test "a player's team has to be one of the two" {

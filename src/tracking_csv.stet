@@ -10,7 +10,7 @@ import ./pitch { Vector }
 import ./players { Component, Coordinate, Player, Team }
 import ./problems { BadLine, Problem }
 import ./sheet
-import ./tracking { Frame, FrameNumber, Labels, Tracking, differ }
+import ./tracking { Frame, FrameNumber, Labels, Subject, Tracking, differ }
 
 const required_columns: List<Text> = ["frame", "id", "team", "x", "y", "vx", "vy"]
 const optional_columns: List<Text> = ["attacking", "home_direction"]
@@ -41,28 +41,12 @@ pub fn read(text: Str, labels: Labels, limits: Limits) -> List<Frame> {
   spec is_whole = is_table(to_strict_csv(text))
   claim succeeds == (is_whole and every at in 0..file.size { is_good(file, at, labels, limits) })
 
-  // One row with no team, or one that repeats an id or the ball, is enough to refuse the file, and
+  // One row that's bad by itself, or repeats an id or the ball, is enough to refuse the file, and
   // is listed.
-  claim every row in file {
-    if not is_ball_row(row, labels) and team_in(row, "team", labels) is none {
-      fails Rejected(rejected) and lists(rejected.lines, row)
-    }
-  }
-
   claim every at, row in file {
-    if is_repeat(file, at, labels) { fails Rejected(rejected) and lists(rejected.lines, row) }
-  }
-
-  // So is one whose player is beyond the run-off, or above the speed limit.
-  claim every row in file {
-    if not is_ball_row(row, labels) and not has_allowed_player(row, labels, limits) {
+    if not is_complete(row, labels, limits) or is_repeat(file, at, labels) {
       fails Rejected(rejected) and lists(rejected.lines, row)
     }
-  }
-
-  // And one with a stray quote.
-  claim every row in file {
-    if row.has_stray_quote() { fails Rejected(rejected) and lists(rejected.lines, row) }
   }
 
   claim if succeeds {
@@ -181,15 +165,9 @@ fn add_row(edit tracking: Tracking, row: sheet.Reader, labels: Labels, limits: L
   claim if text_in(row, "team").is_empty() { fails }
   claim succeeds == fits(old tracking, row, labels, limits)
 
-  claim every number: FrameNumber, id: Text {
-    tracking.has_id(number, id)
-      == ((old tracking).has_id(number, id)
-        or (not id.is_empty() and has_id(row, number, id, labels)))
-  }
-
-  claim every number: FrameNumber {
-    tracking.has_ball_line(number)
-      == ((old tracking).has_ball_line(number) or is_ball_of(row, number, labels))
+  claim every number: FrameNumber, subject: Subject {
+    tracking.has_seen(number, subject)
+      == ((old tracking).has_seen(number, subject) or is_about(row, number, subject, labels))
   }
 
   claim if succeeds {
@@ -201,8 +179,12 @@ fn add_row(edit tracking: Tracking, row: sheet.Reader, labels: Labels, limits: L
   claim if succeeds {
     every number: FrameNumber {
       identical(
-        tracking.ball(number),
-        if is_ball_of(row, number, labels) { ball_in(row) } else { (old tracking).ball(number) },
+        tracking.frame(number).ball,
+        if is_ball_of(row, number, labels) {
+          ball_in(row)
+        } else {
+          (old tracking).frame(number).ball
+        },
       )
     }
   }
@@ -210,63 +192,70 @@ fn add_row(edit tracking: Tracking, row: sheet.Reader, labels: Labels, limits: L
   claim if succeeds {
     every number: FrameNumber {
       identical(
-        tracking.lineup(number),
-        (old tracking).lineup(number) + players_in([row], number, labels),
+        tracking.frame(number).players,
+        (old tracking).frame(number).players + players_in([row], number, labels),
       )
     }
   }
 
   claim if succeeds {
     every number: FrameNumber, team: Team {
-      (tracking.attacking(number) == team)
-        == ((old tracking).attacking(number) == team
+      (tracking.frame(number).attacking == team)
+        == ((old tracking).frame(number).attacking == team
           or (frame_in(row) == number and team_in(row, "attacking", labels) == team))
     }
   }
 
   claim if succeeds {
     every number: FrameNumber, direction: Direction {
-      (tracking.home_direction(number) == direction)
-        == ((old tracking).home_direction(number) == direction
+      (tracking.frame(number).home_direction == direction)
+        == ((old tracking).frame(number).home_direction == direction
           or (frame_in(row) == number and direction_in(row) == direction))
     }
   }
 
-  // The row is noted before it's read, so that a repeat is found even if the rest of it is bad.
-  // A stray quote is named before any other fault, since it may be the cause.
-  number = note_row(edit tracking, row, labels) catch problem {
-    fail if row.has_stray_quote() { Problem.stray_quote } else { problem }
+  // A stray quote is named in place of any other fault, since it may be the cause.
+  if row.has_stray_quote() {
+    _ = note_row(edit tracking, row, labels) catch _ {}
+    fail Problem.stray_quote
   }
 
-  if row.has_stray_quote() { fail Problem.stray_quote }
-  if labels.is_ball(cell(row, "team")) {
-    tracking.set_ball(number, read_ball(row))
-  } else {
-    tracking.add_player(number, read_player(row, labels, limits))
+  (number, subject) = note_row(edit tracking, row, labels)
+  edit draft = tracking.draft(number)
+  match subject {
+    :ball => draft.set_ball(read_ball(row))
+    :player(id) => draft.add_player(read_player(row, id, labels, limits))
   }
 
-  tracking.set_attack(number, attacking(row, labels), home_direction(row))
+  draft.set_attack(attacking(row, labels), home_direction(row))
 }
 
-// Notes that the row's player or ball appears in its frame, and returns the frame's number.
-fn note_row(edit tracking: Tracking, row: sheet.Reader, labels: Labels) -> FrameNumber {
+// Notes that the row's subject appears in its frame, and returns both. This is done for bad rows
+// too, so that a later repeat is still found.
+fn note_row(edit tracking: Tracking, row: sheet.Reader, labels: Labels) -> (FrameNumber, Subject) {
+  from row
+
   if not row.fits_header() { fail Problem.bad_csv(:wrong_cell_count) }
   number = frame_number(cell(row, "frame"))
-  if labels.is_ball(cell(row, "team")) {
-    tracking.add_ball_line(number, row.line())
-  } else {
-    tracking.add_id(number, cell(row, "id"), row.line())
-  }
-
-  number
+  subject = read_subject(row, labels)
+  tracking.draft(number).note(subject, row.line())
+  (number, subject)
 }
 
-fn read_player(row: sheet.Reader, labels: Labels, limits: Limits) -> Player {
+fn read_subject(row: sheet.Reader, labels: Labels) -> Subject {
+  from row
+
+  if labels.is_ball(cell(row, "team")) { return :ball }
+  id = cell(row, "id")
+  if id.is_empty() { fail Problem.no_id }
+  :player(id)
+}
+
+fn read_player(row: sheet.Reader, id: Str, labels: Labels, limits: Limits) -> Player {
   proved require not is_ball_row(row, labels)
   claim succeeds == has_allowed_player(row, labels, limits)
   claim if succeeds { identical(player_in(row, labels), some(result)) }
 
-  id = cell(row, "id")
   team = labels.team_of(id, cell(row, "team"))
   (x, y) = (float(row, "x"), float(row, "y"))
   (vx, vy) = (float(row, "vx"), float(row, "vy"))

@@ -73,6 +73,11 @@ test "a position or a velocity has to be a number in range" {
     == ["line 2: vx has to be a number from -1000000 to 1000000, but it's '{bad}'"]
 }
 
+test "a player needs an id, and two with none aren't a repeat" {
+  expect complaints("{header}1,,home,0,0,0,0\n1, ,home,0,0,0,0")
+    == ["line 2: the player has no id", "line 3: the player has no id"]
+}
+
 test "missing columns are named" {
   expect complaints("frame,id,x,y,vx\n1,9,0,0,0")
     == ["line 1: there's no column called 'team'", "line 1: there's no column called 'vy'"]

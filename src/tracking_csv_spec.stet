@@ -46,6 +46,11 @@ spec fn is_ball_row(row: sheet.Reader, labels: Labels) -> Bool {
   text_in(row, "team").equals_no_case_ascii(labels.ball)
 }
 
+spec fn subject_in(row: sheet.Reader, labels: Labels) -> Subject? {
+  if is_ball_row(row, labels) { return :ball }
+  if text_in(row, "id").is_empty() { none } else { :player(text_in(row, "id")) }
+}
+
 spec fn float_in(row: sheet.Reader, column: Str) -> F64? { text_in(row, column).to_float() }
 
 spec fn player_in(row: sheet.Reader, labels: Labels) -> Player? {
@@ -88,8 +93,9 @@ spec fn is_complete(row: sheet.Reader, labels: Labels, limits: Limits) -> Bool {
     }
 }
 
-spec fn has_id(row: sheet.Reader, number: FrameNumber, id: Str, labels: Labels) -> Bool {
-  frame_in(row) == number and not is_ball_row(row, labels) and text_in(row, "id") == id
+// Whether it's the row of this subject in this frame.
+spec fn is_about(row: sheet.Reader, number: FrameNumber, subject: Subject, labels: Labels) -> Bool {
+  frame_in(row) == number and subject_in(row, labels) == subject
 }
 
 spec fn is_ball_of(row: sheet.Reader, number: FrameNumber, labels: Labels) -> Bool {
@@ -153,18 +159,14 @@ spec fn says_direction(rows: [sheet.Reader], number: FrameNumber, direction: Dir
 
 // These four say that what's been gathered so far is just what the rows say.
 spec fn has_subjects_of(tracking: Tracking, rows: [sheet.Reader], labels: Labels) -> Bool {
-  (every number: FrameNumber, id: Text {
-    tracking.has_id(number, id)
-      == (not id.is_empty() and any row in rows { has_id(row, number, id, labels) })
-  })
-    and every number: FrameNumber {
-      tracking.has_ball_line(number) == any row in rows { is_ball_of(row, number, labels) }
-    }
+  every number: FrameNumber, subject: Subject {
+    tracking.has_seen(number, subject) == any row in rows { is_about(row, number, subject, labels) }
+  }
 }
 
 spec fn has_players_of(tracking: Tracking, rows: [sheet.Reader], labels: Labels) -> Bool {
   (every number: FrameNumber {
-    identical(tracking.lineup(number), players_in(rows, number, labels))
+    identical(tracking.frame(number).players, players_in(rows, number, labels))
   })
     and (every row in rows { frame_in(row) is some(number) and tracking.has_frame(number) })
     and every number: FrameNumber {
@@ -173,15 +175,18 @@ spec fn has_players_of(tracking: Tracking, rows: [sheet.Reader], labels: Labels)
 }
 
 spec fn has_balls_of(tracking: Tracking, rows: [sheet.Reader], labels: Labels) -> Bool {
-  every number: FrameNumber { is_ball_given(tracking.ball(number), rows, number, labels) }
+  every number: FrameNumber {
+    is_ball_given(tracking.frame(number).ball, rows, number, labels)
+  }
 }
 
 spec fn has_attacks_of(tracking: Tracking, rows: [sheet.Reader], labels: Labels) -> Bool {
   (every number: FrameNumber, team: Team {
-    (tracking.attacking(number) == team) == says_attacking(rows, number, team, labels)
+    (tracking.frame(number).attacking == team) == says_attacking(rows, number, team, labels)
   })
     and every number: FrameNumber, direction: Direction {
-      (tracking.home_direction(number) == direction) == says_direction(rows, number, direction)
+      (tracking.frame(number).home_direction == direction)
+        == says_direction(rows, number, direction)
     }
 }
 
@@ -228,13 +233,10 @@ spec fn fits(tracking: Tracking, row: sheet.Reader, labels: Labels, limits: Limi
   is_complete(row, labels, limits)
     and has_clear_attack(row, labels)
     and frame_in(row) is some(number)
-    and not (if is_ball_row(row, labels) {
-      tracking.has_ball_line(number)
-    } else {
-      tracking.has_id(number, text_in(row, "id"))
-    })
-    and not differ(tracking.attacking(number), team_in(row, "attacking", labels))
-    and not differ(tracking.home_direction(number), direction_in(row))
+    and subject_in(row, labels) is some(subject)
+    and not tracking.has_seen(number, subject)
+    and not differ(tracking.frame(number).attacking, team_in(row, "attacking", labels))
+    and not differ(tracking.frame(number).home_direction, direction_in(row))
 }
 
 // Checking a row against what's been gathered is the same as checking it against the rows above.
