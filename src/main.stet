@@ -10,7 +10,7 @@ import ./offside
 import ./options { Options }
 import ./picture
 import ./pitch { Pitch }
-import ./report
+import ./report { Counts }
 import ./shares { Tally }
 import ./tracking { Frame, full_team }
 import ./tracking_csv { Rejected }
@@ -182,7 +182,8 @@ fn run(options: Options) {
   // The table has a row for each chosen frame in turn, and then one for those with players. In
   // each, the counts add up to the number of points.
   spec points = options.columns * options.rows
-  claim before report.row(label, tally, _, _) {
+  claim before report.row(label, counts, _) {
+    tally = counts.tally
     row = report.row.calls.size
     cells = tally.home + tally.away + tally.contested
     last read_frames returned frames
@@ -228,15 +229,15 @@ fn run(options: Options) {
   io.make_folders(folder)
 
   print_line(report.header(options.offside))
-  var overall = Tally {}, overall_offside: Size? = none, attack = options.attack()
+  var overall = Counts {}, attack = options.attack()
   spec var done = 0
   for at, frame in frames {
     invariant done == count_chosen(frames[..at], options)
     invariant picture.paint.calls.size == done and Model.surface.calls.size == done
     invariant io.save.calls.size == done and io.save never failed
     invariant report.row.calls.size == done and Tally.of.calls.size == done
-    invariant is_sum_of_frames(overall, frames[..at], options)
-    invariant overall.home + overall.away + overall.contested
+    invariant is_sum_of_frames(overall.tally, frames[..at], options)
+    invariant overall.tally.home + overall.tally.away + overall.tally.contested
       == points * count_played(frames[..at], options)
     invariant is_last_said(attack, frames[..at], options)
 
@@ -259,14 +260,12 @@ fn run(options: Options) {
     // A picture can be made again, so it isn't worth waiting for the disk.
     io.save("{folder}/frame-{frame.number.zero_pad(6)}.ppm", canvas.to_ppm(), durable: false)
 
-    tally = Tally.of(surface, options.threshold)
-    left_out = verdict?.offside.size
-    print_line(report.row("{frame.number}", tally, left_out, options.offside))
-    if not players.is_empty() { overall = overall.plus(tally) }
-    if left_out is some(count) { overall_offside = (overall_offside else 0) + count }
+    counts = Counts { tally: Tally.of(surface, options.threshold), offside: verdict?.offside.size }
+    print_line(report.row("{frame.number}", counts, options.offside))
+    if not players.is_empty() { overall = overall.plus(counts) }
   }
 
-  print_line(report.row("all", overall, overall_offside, options.offside))
+  print_line(report.row("all", overall, options.offside))
   warn_of_short_frames(frames, options)
 }
 

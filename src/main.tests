@@ -131,10 +131,6 @@ test "the command gives what its parts give, whatever the options" (
 }
 
 fn plain_row(label: Str, home: Size, away: Size, points: Size) -> Text {
-  report.row(
-    label,
-    Tally { home, away, contested: points - home - away },
-    none,
-    shows_offside: false,
-  )
+  tally = Tally { home, away, contested: points - home - away }
+  report.row(label, Counts { tally }, shows_offside: false)
 }

@@ -7,10 +7,21 @@ const titles: List<Text> = [
 
 const narrowest_column = 7
 
+// What one row reports. `offside` counts the offside players, and is none if no frame was judged.
+pub data Counts { tally: Tally = Tally {}, offside: Size? = none }
+
+pub fn Counts.plus(self, other: Counts) -> Counts {
+  Counts {
+    tally: @tally.plus(other.tally),
+    offside: if other.offside is some(count) { (@offside else 0) + count } else { @offside },
+  }
+}
+
 pub fn header(shows_offside: Bool) -> Text { line(titles, shows_offside) }
 
-// A tally of no cells has no shares. `offside` is none if no frame of the row was judged.
-pub fn row(label: Str, tally: Tally, offside: Size?, shows_offside: Bool) -> Text {
+// A tally of no cells has no shares.
+pub fn row(label: Str, counts: Counts, shows_offside: Bool) -> Text {
+  tally = counts.tally
   percents = if tally.total() > 0 { some(tally.shares()) } else { none }
   cells: List<Text> = [
     label,
@@ -20,7 +31,7 @@ pub fn row(label: Str, tally: Tally, offside: Size?, shows_offside: Bool) -> Tex
     "{tally.home}",
     "{tally.away}",
     "{tally.contested}",
-    if offside is some(count) { "{count}" } else { "-" },
+    if counts.offside is some(count) { "{count}" } else { "-" },
   ]
 
   line(cells, shows_offside)
