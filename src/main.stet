@@ -6,58 +6,16 @@ import system
 import ./attack { Attack }
 import ./control { Model }
 import ./frame_list { FrameList, Unmatched }
+import ./input { NoFrames, are_within_limits, read_frames }
 import ./offside
 import ./options { Options }
 import ./picture
 import ./pitch { Pitch }
 import ./report { Counts }
 import ./shares { Tally }
-import ./tracking { Frame, full_team }
+import ./short_frames { needs_warning }
+import ./tracking { Frame }
 import ./tracking_csv { Rejected }
-
-type NoFrames {}
-
-fn read_frames(options: Options) -> List<Frame> {
-  claim if succeeds {
-    last tracking_csv.read returned frames and identical(result, frames)
-  }
-
-  claim if succeeds and options.frames is some(list) {
-    every item in list.items { item.matches(result) }
-  }
-
-  // The file is judged by the pitch, the run-off and the speed limit that the options give.
-  claim before tracking_csv.read(_, _, limits) {
-    limits.pitch.length == options.length
-      and limits.pitch.width == options.width
-      and limits.run_off == options.run_off
-      and limits.speed_limit == options.speed_limit
-  }
-
-  input = io.reader_or_stdin(options.tracking.path()).read_all()
-  text = tracking_csv.decode(input)
-  frames = tracking_csv.read(text, options.labels(), options.limits())
-  if frames.is_empty() { fail NoFrames {} }
-  if options.frames is some(list) { list.check_matches(frames) }
-  frames
-}
-
-// Whether every player is on the pitch or its run-off, to within a nanometer.
-spec fn are_near(frames: [Frame], options: Options) -> Bool {
-  every frame in frames {
-    every player in frame.players {
-      player.x.abs() <= options.length / 2.0 + options.run_off + 1e-9
-        and player.y.abs() <= options.width / 2.0 + options.run_off + 1e-9
-    }
-  }
-}
-
-// Whether every player is within the speed limit, to within a nanometer a second.
-spec fn are_slow_enough(frames: [Frame], options: Options) -> Bool {
-  every frame in frames {
-    every player in frame.players { player.vx.hypot(player.vy) <= options.speed_limit + 1e-9 }
-  }
-}
 
 // Whether each part of an attack is from the last of these frames that gives it, or else the
 // options.
@@ -103,11 +61,8 @@ spec fn is_sum_of_frames(sum: Tally, frames: [Frame], options: Options) -> Bool 
     and sum.contested == played.sum(tally => tally?.contested else 0)
 }
 
-// Whether a frame is chosen, and either team has fewer than 11 players in it.
-spec fn needs_warning(frame: Frame, options: Options) -> Bool {
-  options.chooses(frame.number)
-    and (frame.players.count(player => player.team == :home) < 11
-      or frame.players.count(player => player.team == :away) < 11)
+spec fn is_accepted(options: Options) -> Bool {
+  last read_frames returned frames and are_within_limits(frames, options)
 }
 
 // Console.print would end the program quietly at a closed pipe, with pictures still to write.
@@ -115,9 +70,9 @@ fn print_line(line: Str) { io.write_stdout("{line}\n") }
 
 fn run(options: Options) {
   // Nothing is written or printed until all of the data has been accepted, and matches --frames.
-  claim before io.make_folders(_, _) { read_frames returned _ }
-  claim before io.save(_, _, _) { read_frames returned _ }
-  claim before io.write_stdout(_) { read_frames returned _ }
+  claim before io.make_folders(_, _) { is_accepted(options) }
+  claim before io.save(_, _, _) { is_accepted(options) }
+  claim before io.write_stdout(_) { is_accepted(options) }
   claim Console.print never called
 
   // Each chosen frame is painted in turn, with its own players and ball, and with the attack that
@@ -146,24 +101,6 @@ fn run(options: Options) {
     } else {
       verdict is none
     }
-  }
-
-  // No picture or row of the table comes from a file with a player beyond the run-off.
-  claim before io.save(_, _, _) {
-    last read_frames returned frames and are_near(frames, options)
-  }
-
-  claim before io.write_stdout(_) {
-    last read_frames returned frames and are_near(frames, options)
-  }
-
-  // Nor from one with a player above the speed limit.
-  claim before io.save(_, _, _) {
-    last read_frames returned frames and are_slow_enough(frames, options)
-  }
-
-  claim before io.write_stdout(_) {
-    last read_frames returned frames and are_slow_enough(frames, options)
   }
 
   claim before Model.surface(_, _, grid) {
@@ -223,8 +160,6 @@ fn run(options: Options) {
   }
 
   frames = read_frames(options)
-  prove are_near(frames, options)
-  prove are_slow_enough(frames, options)
   folder = options.folder.path()
   io.make_folders(folder)
 
@@ -266,23 +201,7 @@ fn run(options: Options) {
   }
 
   print_line(report.row("all", overall, options.offside))
-  warn_of_short_frames(frames, options)
-}
-
-fn warn_of_short_frames(frames: [Frame], options: Options) {
-  claim Log.line.calls.size
-    == if frames.any(frame => needs_warning(frame, options)) { 1 } else { 0 }
-
-  short = frames.filter_map(frame => {
-    if options.chooses(frame.number) and frame.is_short() { frame.number } else { none }
-  })
-
-  first = short.min() else return
-  noun = if short.size == 1 { "frame" } else { "frames" }
-  complain(
-    "warning: a team has fewer than {full_team} players in {short.size} {noun},"
-      + " starting with frame {first}"
-  )
+  if short_frames.warning(frames, options) is some(warning) { complain(warning) }
 }
 
 fn complain(message: Str) { Log.line("pitch-control: {system.unquoted_line(message)}") }
