@@ -1,10 +1,11 @@
 // The command as a whole, and the README's examples. The tests of each rule are in command/.
 import shading { srgb }
 import server/scenarios { run_command }
-import ./attack { Direction }
+import ./attack { Attack, Direction }
 import ./picture { Style }
-import ./pitch { Grid }
+import ./pitch { Grid, Pitch }
 import ./players { Team }
+import ./report { Counts }
 import ./command/helpers {
   Few, Row, counterattack, has_picture, header, offside_rows, picture_of, strip, table_of, warning,
   with_tool,
