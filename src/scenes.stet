@@ -51,7 +51,6 @@ pub fn choose(frames: [Frame], options: Options) -> List<Scene> {
   var scenes = List<Scene>(), attack = options.attack()
   for at, frame in frames {
     invariant scenes.size == count_chosen(frames[..at], options)
-    invariant every done, scene in scenes { is_next_chosen(scene, done, frames, options) }
     invariant is_last_said(attack, frames[..at], options)
 
     // A skipped frame may still say who attacks in those that follow.

@@ -214,7 +214,8 @@ fn add_row(edit tracking: Tracking, row: sheet.Reader, labels: Labels, limits: L
     }
   }
 
-  // A stray quote is named in place of any other fault, since it may be the cause.
+  // A stray quote is named in place of any other fault, since it may be the cause. The row
+  // still counts as an appearance, if it can be noted.
   if row.has_stray_quote() {
     _ = note_row(edit tracking, row, labels) catch _ {}
     fail Problem.stray_quote
