@@ -50,6 +50,6 @@
 - The flip is a half turn and not a mirror image, so a left winger stays on the attack's left.
 - Colors are interpolated between grid points. On a pitch under 90 by 45 meters, the markings shrink to fit.
 - A player's disc covers the arrow of one who's barely moving: under about 1 meter a second, on a full-size pitch.
-- A ball that's off the pitch is drawn too, if it's inside the picture.
+- A ball that's off the pitch is drawn too, if it's inside the picture. One that's exactly on a player hides their team's color.
 - The offside line has a dark edge, and is drawn over any marking that it falls on. A cross lies over every player's disc, and under the ball. It stops shrinking in pictures under about 350 pixels, where it hides most of its disc.
 - A picture replaces any file of the same name, even the tracking file. Other files in the folder stay, including an earlier run's pictures.
